@@ -1,0 +1,22 @@
+# Notes
+
+## Open questions about the spec
+- **Does a timeout count as a kill?** The spec gives only the score's denominator. Here a timeout
+  is in the denominator and not in the numerator, so a busy machine can't raise the score.
+- **Is the test run on equivalent mutants?** The spec says "each mutant", so it is. They stay
+  equivalent whatever it does, and the report names those that it didn't pass on.
+- **How equal is "equals"?** Floating point makes exact equality useless, so transforms are equal if
+  an error in the 12th digit of each step could explain their difference. Dropping the normalization
+  of `0 0 0.7071 0.7071` is therefore a real change, though a small one.
+- **What does a quaternion do without its normalization?** Libraries differ. Here it goes through
+  the usual matrix formula, with `1 - 2(y² + z²)` on the diagonal, as in glam, Eigen and three.js.
+
+## Rules that must always hold
+1. A mutant with the same transform as my pipeline is called equivalent, and never a survivor.
+2. A mutant that really changes my transform isn't hidden among the equivalent ones.
+3. The killed, survived, equivalent and timed-out counts add up to the number of mutants, and the
+   score's denominator leaves out just the equivalent ones.
+4. A mutant's id comes only from its step's index and its operator, so it's the same on every run,
+   and no two mutants share one.
+5. A mutant is called killed only if my test passed on the original and then failed on that mutant.
+6. No more tests run at once than I asked for, and none is left running when the tool ends.
