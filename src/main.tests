@@ -1,0 +1,36 @@
+// These tests run the real main on a simulated machine.
+import server/scenarios { CommandResult, run_command, write_file }
+
+const turret: [u8] = embed "../examples/turret.pipeline"
+
+fn with_tool(scene: fn()) {
+  scenarios.run(main, autostart: false, files: [("turret", turret)], scene)
+}
+
+fn refusal(message: Str) -> CommandResult {
+  CommandResult { exit_code: 2, stderr: "transmute: {message}\n" }
+}
+
+test "show prints one step on each line" with scenarios {
+  expected = """
+    size = scale 1 1 3
+    pitch = quat 1 0 0 4 normalize
+    yaw = euler yxz 30 0 0
+    mount = translate 0 2 5
+    aim = compose pitch yaw
+    barrel = compose size aim
+    world = compose barrel mount
+
+    """
+  with_tool(() => {
+    expect run_command("show turret") == CommandResult { stdout: expected }
+  })
+}
+
+test "a pipeline that can't be read is refused" with scenarios {
+  with_tool(() => {
+    write_file("bad", "a = scale 1")
+    expect run_command("show bad") == refusal("bad: line 1: expected scale X Y Z")
+    expect run_command("show missing") == refusal("missing: no such file or folder")
+  })
+}

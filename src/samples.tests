@@ -1,0 +1,52 @@
+// Builds pipelines for tests out of generated values.
+import extra/space
+
+// Few numbers are used, so that steps often share an axis, cancel out or do nothing.
+pub table Number | value: F64 {
+  zero           | 0.0
+  one            | 1.0
+  minus_one      | -1.0
+  half           | 0.5
+  two            | 2.0
+}
+
+pub table Angle | degrees: F64 {
+  zero          | 0.0
+  small         | 30.0
+  quarter       | 90.0
+  backward      | -45.0
+  half          | 180.0
+}
+
+pub type Sketch =
+  | scale(Number, Number, Number)
+  | quat(Number, Number, Number, Number, is_normalized: Bool)
+  | euler(space.EulerOrder, Angle, Angle, Angle)
+  | translate(Number, Number, Number)
+
+// A further step, and whether it's applied before or after all the steps so far.
+pub data Addition { sketch: Sketch, goes_first: Bool }
+pub type Additions = List<Addition> where it.size <= 4
+pub data Sample { first: Sketch, additions: Additions }
+
+fn Sketch.definition(self) -> Text {
+  match self {
+    :scale(x, y, z) => "scale {x.value} {y.value} {z.value}"
+    :quat(:zero, :zero, :zero, :zero, _) => "quat 0 0 0 1"  // The parser refuses four zeros.
+    :quat(x, y, z, w, true) => "quat {x.value} {y.value} {z.value} {w.value} normalize"
+    :quat(x, y, z, w, false) => "quat {x.value} {y.value} {z.value} {w.value}"
+    :euler(order, a, b, c) => "euler {order.name} {a.degrees} {b.degrees} {c.degrees}"
+    :translate(x, y, z) => "translate {x.value} {y.value} {z.value}"
+  }
+}
+
+pub fn Sample.source(self) -> Text {
+  var source = "all0 = {@first.definition()}\n"
+  for index, addition in @additions {
+    operands = if addition.goes_first { "new{index} all{index}" } else { "all{index} new{index}" }
+    source.add("new{index} = {addition.sketch.definition()}\n")
+    source.add("all{index + 1} = compose {operands}\n")
+  }
+
+  source
+}
