@@ -4,10 +4,15 @@ import io
 import system
 import ./parser
 import ./pipeline { Pipeline }
+import ./transform
 
 // Finds out whether your tests would catch mistakes in a 3D transform pipeline.
 type Command =
-  | show(pipeline: cli.File)  // print the pipeline
+  | show(pipeline: cli.File, ShowOptions)  // print the pipeline
+
+data ShowOptions {
+  matrix: Bool,  // print the 16 numbers of its matrix instead, row by row
+}
 
 Command is cli.Cli {}
 
@@ -23,9 +28,15 @@ fn load(file: Path) -> Pipeline {
     fail Failure { trouble: :bad_input, message: e.unquoted() }
   }
 
-  parser.parse(source) catch e {
+  original = parser.parse(source) catch e {
     fail Failure { trouble: :bad_input, message: "{file.display()}: {e.message()}" }
   }
+
+  if not transform.is_finite(transform.evaluate(original)) {
+    fail Failure { trouble: :bad_input, message: "{file.display()}: the transform overflows" }
+  }
+
+  original
 }
 
 fn print(text: Str) {
@@ -34,9 +45,17 @@ fn print(text: Str) {
   }
 }
 
+fn show(shown: Pipeline, options: ShowOptions) {
+  if options.matrix {
+    print("{transform.matrix_text(transform.evaluate(shown))}\n")
+  } else {
+    print(shown.source())
+  }
+}
+
 fn execute(command: Command) {
   match command {
-    :show(file) => print(load(file.path()).source())
+    :show(file, options) => show(load(file.path()), options)
   }
 }
 

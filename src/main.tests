@@ -34,3 +34,18 @@ test "a pipeline that can't be read is refused" with scenarios {
     expect run_command("show missing") == refusal("missing: no such file or folder")
   })
 }
+
+test "show --matrix prints the transform" with scenarios {
+  with_tool(() => {
+    write_file("slide", "a = translate 1 2 3")
+    expect run_command("show slide --matrix")
+      == CommandResult { stdout: "1 0 0 1 0 1 0 2 0 0 1 3 0 0 0 1\n" }
+  })
+}
+
+test "a pipeline that overflows is refused" with scenarios {
+  with_tool(() => {
+    write_file("huge", "a = scale 1e200 1 1\nb = compose a a")
+    expect run_command("show huge") == refusal("huge: the transform overflows")
+  })
+}

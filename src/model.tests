@@ -1,0 +1,53 @@
+// A plain model of what a pipeline does, written from README.md. It moves one point at a time, and
+// uses no matrix and nothing of transform.stet or extra/space.
+import vectors { vec3 }
+import ./pipeline { Pipeline, Vector }
+
+// Two affine transforms that agree on these points are the same.
+pub const corners: [Vector; 4] = [
+  vec3(0.0, 0.0, 0.0),
+  vec3(1.0, 0.0, 0.0),
+  vec3(0.0, 1.0, 0.0),
+  vec3(0.0, 0.0, 1.0),
+]
+
+pub fn moved(pipeline: Pipeline, point: Vector) -> Vector {
+  moved_by_step(pipeline, pipeline.steps.size - 1, point)
+}
+
+fn moved_by_step(pipeline: Pipeline, position: Int, point: Vector) -> Vector {
+  match pipeline.steps[position].action {
+    :scale(factors) => point.times(factors)
+    :translate(offset) => point + offset
+    :compose(first, second) => {
+      moved_by_step(pipeline, second, moved_by_step(pipeline, first, point))
+    }
+    :quat(quat) => {
+      squared = if quat.is_normalized {
+        quat.vector.length_squared() + quat.w * quat.w
+      } else {
+        1.0
+      }
+
+      across = quat.vector.cross(point)
+      point + (across * quat.w + quat.vector.cross(across)) * (2.0 / squared)
+    }
+    :euler(euler) => {
+      var turned = point
+      for index in reverse 0..3 {
+        turned = turned_about(euler.order.name[index], euler.degrees[index].to_radians(), turned)
+      }
+
+      turned
+    }
+  }
+}
+
+fn turned_about(axis: u8, radians: F64, p: Vector) -> Vector {
+  (cos, sin) = (radians.cos(), radians.sin())
+  match axis {
+    'x' => vec3(p.x, p.y * cos - p.z * sin, p.y * sin + p.z * cos)
+    'y' => vec3(p.x * cos + p.z * sin, p.y, p.z * cos - p.x * sin)
+    else => vec3(p.x * cos - p.y * sin, p.x * sin + p.y * cos, p.z)
+  }
+}

@@ -1,0 +1,76 @@
+// Works out the transform that a pipeline stands for.
+import arrays
+import vectors { vec3 }
+import extra/space
+import ./pipeline { Action, Euler, Pipeline, Quaternion, Vector }
+
+pub type Transform = space.Affine<F64>
+type Matrix = space.Mat3<F64>
+
+pub fn evaluate(pipeline: Pipeline) -> Transform {
+  var transforms = List<Transform>()
+  for step in pipeline.steps { transforms.push(of_action(step.action, transforms)) }
+  transforms[transforms.size - 1]
+}
+
+// `earlier` has the transforms of the steps before this one.
+fn of_action(action: Action, earlier: [Transform]) -> Transform {
+  match action {
+    :scale(factors) => about_origin(Matrix.from_scale(factors))
+    :quat(quat) => about_origin(quaternion_matrix(quat))
+    :euler(euler) => about_origin(euler_matrix(euler))
+    :translate(offset) => Transform { linear: Matrix.identity(), at: offset }
+    :compose(first, second) => earlier[second].times(earlier[first])
+  }
+}
+
+fn about_origin(linear: Matrix) -> Transform { Transform { linear, at: Vector.zero() } }
+
+fn quaternion_matrix(quat: Quaternion) -> Matrix {
+  written = space.Quat { parts: [quat.vector.x, quat.vector.y, quat.vector.z, quat.w] }
+  if not quat.is_normalized { return Matrix.from_quat(written) }
+
+  // Dividing by the largest part first keeps the squares from overflowing or vanishing.
+  largest = max(quat.vector.max_abs_component(), quat.w.abs())
+  scaled = space.Quat { parts: arrays.map(written.parts, part => part / largest) }
+  Matrix.from_quat(scaled.normalize() else panic("the parser refuses a quaternion of zeros"))
+}
+
+// Unlike Quat.from_euler, this is exact at quarter turns.
+fn euler_matrix(euler: Euler) -> Matrix {
+  var product = Matrix.identity()
+  for index, letter in euler.order.name.bytes {
+    product = product.times(turn_about(letter, euler.degrees[index]))
+  }
+
+  product
+}
+
+fn turn_about(letter: u8, degrees: F64) -> Matrix {
+  axis: Vector = match letter {
+    'x' => vec3(1.0, 0.0, 0.0)
+    'y' => vec3(0.0, 1.0, 0.0)
+    else => vec3(0.0, 0.0, 1.0)
+  }
+
+  // The remainder of a positive angle is exact, however large or small it is.
+  within_a_turn = degrees.abs().floor_mod(360.0).copysign(degrees)
+  Matrix.from_axis_cos_sin(axis, space.direction_from_degrees(within_a_turn))
+    else panic("a coordinate axis has a length of 1")
+}
+
+// Returns the top three rows of the 4 by 4 matrix, one after another.
+pub fn entries(transform: Transform) -> [F64; 12] {
+  Matrix { x, y, z } = transform.linear
+  at = transform.at
+  [x.x, y.x, z.x, at.x, x.y, y.y, z.y, at.y, x.z, y.z, z.z, at.z]
+}
+
+pub fn is_finite(transform: Transform) -> Bool {
+  entries(transform).all(entry => entry.is_finite())
+}
+
+// Returns the 16 numbers of the 4 by 4 matrix, row by row.
+pub fn matrix_text(transform: Transform) -> Text {
+  "{entries(transform).map(entry => "{entry}").join(" ")} 0 0 0 1"
+}
