@@ -2,13 +2,14 @@
 import cli
 import io
 import system
+import ./mutation
 import ./parser
 import ./pipeline { Pipeline }
 import ./transform
 
 // Finds out whether your tests would catch mistakes in a 3D transform pipeline.
 type Command =
-  | show(pipeline: cli.File, ShowOptions)  // print the pipeline
+  | show(pipeline: cli.File, id: Text?, ShowOptions)  // print a mutant, or with no id the original
 
 data ShowOptions {
   matrix: Bool,  // print the 16 numbers of its matrix instead, row by row
@@ -45,7 +46,14 @@ fn print(text: Str) {
   }
 }
 
-fn show(shown: Pipeline, options: ShowOptions) {
+fn find_mutant(original: Pipeline, label: Str) -> Pipeline {
+  id = mutation.ids(original).first_where(id => id.label() == label)
+    else fail Failure { trouble: :bad_input, message: "the pipeline has no mutant '{label}'" }
+  mutation.apply(original, id)
+}
+
+fn show(original: Pipeline, id: Text?, options: ShowOptions) {
+  shown = if id is some(label) { find_mutant(original, label) } else { original }
   if options.matrix {
     print("{transform.matrix_text(transform.evaluate(shown))}\n")
   } else {
@@ -55,7 +63,7 @@ fn show(shown: Pipeline, options: ShowOptions) {
 
 fn execute(command: Command) {
   match command {
-    :show(file, options) => show(load(file.path()), options)
+    :show(file, id, options) => show(load(file.path()), id, options)
   }
 }
 

@@ -49,3 +49,13 @@ test "a pipeline that overflows is refused" with scenarios {
     expect run_command("show huge") == refusal("huge: the transform overflows")
   })
 }
+
+test "show prints the mutant that has an id" with scenarios {
+  with_tool(() => {
+    original = run_command("show turret").stdout
+    expect run_command("show turret 5-swap-order")
+      == CommandResult { stdout: original.replace("compose pitch yaw", "compose yaw pitch") }
+    expect run_command("show turret 1-transpose")
+      == refusal("the pipeline has no mutant '1-transpose'")
+  })
+}

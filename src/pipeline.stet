@@ -22,9 +22,9 @@ pub data Step { name: Text, action: Action }
 // The pipeline's transform is that of its last step.
 pub data Pipeline { steps: List<Step> } where steps.size > 0
 
-// Returns the line for a step that has this action, and the name of the step at `position`.
-pub fn Pipeline.line(self, position: Size, action: Action) -> Text {
-  definition = match action {
+pub fn Pipeline.line(self, position: Size) -> Text {
+  step = @steps[position]
+  definition = match step.action {
     :scale(factors) => "scale {vector_text(factors)}"
     :quat(quat) => {
       suffix = if quat.is_normalized { " normalize" } else { "" }
@@ -35,13 +35,13 @@ pub fn Pipeline.line(self, position: Size, action: Action) -> Text {
     :compose(first, second) => "compose {@steps[first].name} {@steps[second].name}"
   }
 
-  "{@steps[position].name} = {definition}"
+  "{step.name} = {definition}"
 }
 
 // Returns the pipeline with no comments or blank lines, so that line N is step N.
 pub fn Pipeline.source(self) -> Text {
   var source = ""
-  for position, step in @steps { source.add("{@line(position, step.action)}\n") }
+  for position in 0..@steps.size { source.add("{@line(position)}\n") }
   source
 }
 
