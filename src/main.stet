@@ -2,13 +2,17 @@
 import cli
 import io
 import system
+import ./equivalence
+import ./mutants
 import ./mutation
 import ./parser
 import ./pipeline { Pipeline }
+import ./report
 import ./transform
 
 // Finds out whether your tests would catch mistakes in a 3D transform pipeline.
 type Command =
+  | list(pipeline: cli.File)  // list the mutants, and how much each changes the transform
   | show(pipeline: cli.File, id: Text?, ShowOptions)  // print a mutant, or with no id the original
 
 data ShowOptions {
@@ -33,8 +37,8 @@ fn load(file: Path) -> Pipeline {
     fail Failure { trouble: :bad_input, message: "{file.display()}: {e.message()}" }
   }
 
-  if not transform.is_finite(transform.evaluate(original)) {
-    fail Failure { trouble: :bad_input, message: "{file.display()}: the transform overflows" }
+  if equivalence.estimate(original).flaw() is some(flaw) {
+    fail Failure { trouble: :bad_input, message: "{file.display()}: {flaw.message}" }
   }
 
   original
@@ -63,6 +67,7 @@ fn show(original: Pipeline, id: Text?, options: ShowOptions) {
 
 fn execute(command: Command) {
   match command {
+    :list(file) => print(report.listing(mutants.generate(load(file.path()))))
     :show(file, id, options) => show(load(file.path()), id, options)
   }
 }

@@ -59,3 +59,32 @@ test "show prints the mutant that has an id" with scenarios {
       == refusal("the pipeline has no mutant '1-transpose'")
   })
 }
+
+test "a pipeline that's lost in rounding errors is refused" with scenarios {
+  var source = "turn0 = euler zyx 10 20 30\n"
+  for index in 0..40 {
+    source.add("turn{index + 1} = compose turn{index} turn{index}\n")
+  }
+
+  reason = "the transform is lost in rounding errors, so its mutants can't be compared with it"
+  with_tool(() => {
+    write_file("wild", source)
+    expect run_command("list wild") == refusal("wild: {reason}")
+  })
+}
+
+test "list shows how much each mutant changes the transform" with scenarios {
+  expected = """
+    MUTANT                DIFFERENCE  CHANGED STEP
+    1-transpose           2           q = quat 0 0 -1e+200 1e+200 normalize
+    1-negate-quaternion   none        q = quat 0 0 -1e+200 -1e+200 normalize
+    1-drop-normalization  overflow    q = quat 0 0 1e+200 1e+200
+
+    3 mutants, 1 equivalent
+
+    """
+  with_tool(() => {
+    write_file("long", "q = quat 0 0 1e200 1e200 normalize")
+    expect run_command("list long") == CommandResult { stdout: expected }
+  })
+}

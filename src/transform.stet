@@ -5,11 +5,17 @@ import extra/space
 import ./pipeline { Action, Euler, Pipeline, Quaternion, Vector }
 
 pub type Transform = space.Affine<F64>
-type Matrix = space.Mat3<F64>
+pub type Matrix = space.Mat3<F64>
 
-pub fn evaluate(pipeline: Pipeline) -> Transform {
+pub fn evaluate(pipeline: Pipeline) -> Transform { evaluate_with(pipeline, (_, exact) => exact) }
+
+// `adjust` may change each step's transform before a later step uses it.
+pub fn evaluate_with(pipeline: Pipeline, adjust: fn(Action, Transform) -> Transform) -> Transform {
   var transforms = List<Transform>()
-  for step in pipeline.steps { transforms.push(of_action(step.action, transforms)) }
+  for step in pipeline.steps {
+    transforms.push(adjust(step.action, of_action(step.action, transforms)))
+  }
+
   transforms[transforms.size - 1]
 }
 
@@ -64,10 +70,6 @@ pub fn entries(transform: Transform) -> [F64; 12] {
   Matrix { x, y, z } = transform.linear
   at = transform.at
   [x.x, y.x, z.x, at.x, x.y, y.y, z.y, at.y, x.z, y.z, z.z, at.z]
-}
-
-pub fn is_finite(transform: Transform) -> Bool {
-  entries(transform).all(entry => entry.is_finite())
 }
 
 // Returns the 16 numbers of the 4 by 4 matrix, row by row.

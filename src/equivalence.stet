@@ -1,0 +1,97 @@
+// Decides whether two pipelines have the same transform, apart from rounding.
+//
+// No fixed tolerance would do. Rounding errors can be large in a small result, where a long
+// translation cancels out, and a real change can be tiny, in a model that's scaled down. So each
+// pipeline is also evaluated several times with a small error put into every step, and how far an
+// entry of the matrix then moves is the tolerance for that entry.
+import arrays
+import random
+import ./pipeline { Action, Pipeline, Vector }
+import ./transform { Matrix, Transform }
+
+// This is about a thousand times a step's real rounding error. With that margin, the chance that
+// every trial moves an entry less than rounding did is negligible.
+const step_error = 1e-12
+const trial_count = 8
+
+// `tolerances` is in the order of `transform.entries`.
+pub data Estimate { value: Transform, tolerances: [F64; 12] }
+
+// The reasons that nothing can be compared with a transform.
+pub table Flaw | message: Str {
+  overflows    | "the transform overflows"
+  unstable     | "the transform is lost in rounding errors, so its mutants can't be compared with it"
+}
+
+pub fn estimate(pipeline: Pipeline) -> Estimate {
+  value = transform.evaluate(pipeline)
+  var tolerances = [0.0; 12]
+  var rng = random.new(0)  // The seed is fixed, so that every run gives the same verdicts.
+  for _ in 0..trial_count {
+    trial = transform.evaluate_with(pipeline, (action, exact) => perturb(action, exact, edit rng))
+    for index, gap in gaps(value, trial) { tolerances[index] = max(tolerances[index], gap) }
+  }
+
+  Estimate { value, tolerances }
+}
+
+pub fn Estimate.flaw(self) -> Flaw? {
+  if not @tolerances.all(tolerance => tolerance.is_finite()) { return :overflows }
+
+  // The translation is left out, since it may well be 0 after a long move there and back.
+  limit = 1e-3 * max(largest_entry(@value.linear), 1.0)
+  for index, tolerance in @tolerances {
+    is_translation = index % 4 == 3
+    if not is_translation and tolerance > limit { return :unstable }
+  }
+
+  none
+}
+
+pub fn are_equivalent(a: Estimate, b: Estimate) -> Bool {
+  for index, gap in gaps(a.value, b.value) {
+    tolerance = a.tolerances[index] + b.tolerances[index]
+
+    // An infinite tolerance means that a mutant overflowed, which isn't a match.
+    if not (gap <= tolerance and tolerance.is_finite()) { return false }
+  }
+
+  true
+}
+
+// Returns the largest change in any entry of the matrix. It isn't finite if one overflowed.
+pub fn difference(a: Transform, b: Transform) -> F64 {
+  var largest = 0.0
+  for gap in gaps(a, b) { largest = max(largest, gap) }
+  largest
+}
+
+fn gaps(a: Transform, b: Transform) -> [F64; 12] {
+  (left, right) = (transform.entries(a), transform.entries(b))
+  arrays.filled_by(index => (left[index] - right[index]).abs())
+}
+
+fn perturb(action: Action, exact: Transform, edit rng: random.Rng) -> Transform {
+  // A rotation's entries are differences of products, so even one near 0 has a full-sized error.
+  floor = if action is :quat(_) | :euler(_) { largest_entry(exact.linear) } else { 0.0 }
+  linear = Matrix {
+    x: perturb_vector(exact.linear.x, floor, edit rng),
+    y: perturb_vector(exact.linear.y, floor, edit rng),
+    z: perturb_vector(exact.linear.z, floor, edit rng),
+  }
+
+  Transform { linear, at: perturb_vector(exact.at, 0.0, edit rng) }
+}
+
+fn perturb_vector(exact: Vector, floor: F64, edit rng: random.Rng) -> Vector {
+  exact.map(entry => entry + error_scale(entry, floor) * step_error * (2.0 * rng.float() - 1.0))
+}
+
+// Below the smallest normal float, rounding errors stop shrinking with the number.
+fn error_scale(entry: F64, floor: F64) -> F64 {
+  if entry == 0.0 { floor } else { max(max(entry.abs(), floor), F64.smallest_normal()) }
+}
+
+fn largest_entry(matrix: Matrix) -> F64 {
+  matrix.x.abs().max(matrix.y.abs()).max(matrix.z.abs()).max_abs_component()
+}

@@ -1,0 +1,102 @@
+import ./model
+import ./parser
+import ./samples { Sample }
+
+fn equivalents(source: Str) -> List<Text> {
+  generate(parser.parse(source)).filter(m => m.is_equivalent).map(m => m.id.label())
+}
+
+fn commute(first: Str, second: Str) -> Bool {
+  equivalents("a = {first}\nb = {second}\nc = compose a b").has("3-swap-order")
+}
+
+test equivalents {
+  "q = quat 1 2 3 4 normalize"                                   => ["1-negate-quaternion"]
+  "q = quat 0.6 0.8 0 0"                                         => ["1-transpose", "1-negate-quaternion"]
+  "q = quat 0 0 0.7071067811865476 0.7071067811865476 normalize" => ["1-negate-quaternion", "1-drop-normalization"]
+  "q = quat 0 0 0.70710678 0.70710678 normalize"                 => ["1-negate-quaternion"]
+  "q = quat 1e200 0 0 1e200 normalize"                           => ["1-negate-quaternion"]
+  "e = euler zyx 10 20 30"                                       => []
+  "e = euler zyx 10 180 0"                                       => ["1-transpose", "1-negate-angle-2", "1-negate-angle-3"]
+  "e = euler zxz 10 0 20"                                        => ["1-swap-order", "1-negate-angle-2"]
+  "e = euler zyx 1e-7 0 0"                                       => ["1-swap-order", "1-negate-angle-2", "1-negate-angle-3"]
+}
+
+test commute {
+  "euler zyx 10 0 0", "euler xyz 0 0 77.7"                   => true
+  "quat 1 2 3 4 normalize", "quat 2 4 6 -1 normalize"        => true
+  "quat 1 2 3 4 normalize", "quat 2 4 6.000001 -1 normalize" => false
+  "quat 1 2 3 4 normalize", "translate 1e12 2e12 3e12"       => true
+  "quat 1 2 3 4 normalize", "translate 1e-30 0 0"            => false
+  "euler zyx 10 20 30", "scale 3 3 3"                        => true
+  "euler zyx 10 20 30", "scale 3e-30 3e-30 4e-30"            => false
+  "euler zyx 10 0 0", "scale 3 3 1e15"                       => true
+  "euler xyz 10 0 0", "scale 1 2 3"                          => false
+  "translate 0.1 0.2 0.3", "translate 1e9 0 7"               => true
+  "translate 0 1 0", "scale 1e15 2 1"                        => false
+}
+
+test "what a later step hides is equivalent" {
+  expect equivalents("e = euler xyz 0 0 30\nflat = scale 0 0 1\nc = compose e flat").size == 6
+}
+
+test "a huge translation or a tiny scale doesn't hide a wrong rotation" {
+  other = each("translate 1e18 1e18 1e18", "scale 1e-100 1e-100 2e-100")
+  expect equivalents("e = euler zyx 10 20 30\nb = {other}\nc = compose e b") == []
+}
+
+test "rounding in a long move that cancels out isn't a difference" {
+  source = """
+    a = quat 1 2 3 4 normalize
+    b = quat 1 2 3 7 normalize
+    turn = compose a b
+    out = translate 1e9 2e9 3e9
+    back = translate -1e9 -2e9 -3e9
+    moved = compose out turn
+    all = compose moved back
+    """
+  expect equivalents(source) == [
+    "1-negate-quaternion", "2-negate-quaternion", "3-swap-order", "6-swap-order", "7-swap-order",
+  ]
+}
+
+test "rotations about one axis commute, at any scale" (
+  axis: [i8; 3],
+  first: i16,
+  second: i16,
+  exponent: i8,
+) {
+  if axis == [0, 0, 0] { return }
+  along = axis.map(part => "{part}").join(" ")
+  size = "1.1e{2 * Int(exponent) - 64}"  // This reaches the floats that have lost their precision.
+  source = """
+    a = quat {along} {first}.1 normalize
+    b = quat {along} {second}.3 normalize
+    turn = compose a b
+    size = scale {size} {size} {size}
+    all = compose turn size
+    """
+  found = equivalents(source)
+  expect found.has("3-swap-order") and found.has("5-swap-order")
+}
+
+test "errors don't pile up along a long chain until they hide a change" {
+  var source = "turn = quat 1 2 3 4 normalize\nall0 = quat 1 2 3 5 normalize\n"
+  for index in 0..150 { source.add("all{index + 1} = compose all{index} turn\n") }
+  changing = generate(parser.parse(source)).filter(mutant => not mutant.is_equivalent)
+  expect changing.map(mutant => mutant.id.label())
+    == ["1-transpose", "1-drop-normalization", "2-transpose", "2-drop-normalization"]
+}
+
+// A sample's numbers are simple, so a real change is far larger than any rounding error.
+test "a mutant is equivalent just when it moves points as the original does" (sample: Sample) {
+  original = parser.parse(sample.source())
+  for mutant in generate(original) {
+    mutated = mutation.apply(original, mutant.id)
+    moves_alike = model.corners.all(corner => {
+      (model.moved(mutated, corner) - model.moved(original, corner)).length() < 1e-7
+    })
+
+    expect mutant.is_equivalent == moves_alike
+  }
+}
