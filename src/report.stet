@@ -2,6 +2,7 @@
 import printf
 import unicode
 import ./mutants { Mutant }
+import ./scoring { Finding, Score }
 
 pub fn listing(mutants: [Mutant]) -> Text {
   var rows: List<List<Text>> = [["MUTANT", "DIFFERENCE", "CHANGED STEP"]]
@@ -12,6 +13,39 @@ pub fn listing(mutants: [Mutant]) -> Text {
   equivalent = mutants.count(mutant => mutant.is_equivalent)
   total = mutants.size.with_noun("mutant", "mutants")
   "{unicode.format_table(rows, [])}\n{total}, {equivalent} equivalent\n"
+}
+
+pub fn results(findings: [Finding]) -> Text {
+  var rows: List<List<Text>> = [["MUTANT", "VERDICT", "DIFFERENCE", "CHANGED STEP"]]
+  for finding in findings {
+    mutant = finding.mutant
+    verdict = finding.verdict().label
+    rows.push([mutant.id.label(), verdict, difference_text(mutant), mutant.changed_line])
+  }
+
+  "{unicode.format_table(rows, [])}\n{warning(findings)}{summary(findings)}"
+}
+
+// A test that rejects the original's own transform may be killing other mutants for no good reason.
+fn warning(findings: [Finding]) -> Text {
+  labels = findings
+    .filter(finding => finding.mutant.is_equivalent and finding.outcome != :passed)
+    .map(finding => finding.mutant.id.label())
+  if labels.is_empty() { return "" }
+  "warning: the test may be flaky or too strict, since it didn't pass on these equivalent mutants: "
+    + "{labels.join(", ")}\n"
+}
+
+fn summary(findings: [Finding]) -> Text {
+  counts = scoring.tally(findings)
+  "{findings.size.with_noun("mutant", "mutants")}: {counts.killed} killed, "
+    + "{counts.survived} survived, {counts.equivalent} equivalent, {counts.timed_out} timed out\n"
+    + "score: {score_text(scoring.score(findings))}\n"
+}
+
+fn score_text(score: Score) -> Text {
+  per_mille = score.per_mille() else return "none, since no mutant changes the transform"
+  "{score.killed}/{score.out_of} ({per_mille / 10}.{per_mille % 10}%)"
 }
 
 fn difference_text(mutant: Mutant) -> Text {
