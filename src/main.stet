@@ -1,5 +1,6 @@
 // The transmute command: mutation testing for 3D transform pipelines.
 import cli
+import cores
 import io
 import system
 import ./equivalence
@@ -8,51 +9,63 @@ import ./mutation
 import ./parser
 import ./pipeline { Pipeline }
 import ./report
+import ./runner
+import ./scoring
 import ./transform
 
 // Finds out whether your tests would catch mistakes in a 3D transform pipeline.
 type Command =
+  // run a test command on each mutant. It gets $MUTANT_FILE, $MUTANT_MATRIX and $MUTANT_ID, and an
+  // argument {} becomes the file. Put -- before the command
+  | run(pipeline: cli.File, command: runner.Words, RunOptions)
   | list(pipeline: cli.File)  // list the mutants, and how much each changes the transform
   | show(pipeline: cli.File, id: Text?, ShowOptions)  // print a mutant, or with no id the original
+
+type Timeout = Duration where it > 0s, "has to be more than 0s"
+
+data RunOptions {
+  jobs: runner.Jobs?,      // how many tests to run at once (default: one for each core)
+  timeout: Timeout = 60s,  // how long each run of the test may take
+}
 
 data ShowOptions {
   matrix: Bool,  // print the 16 numbers of its matrix instead, row by row
 }
 
 Command is cli.Cli {}
+RunOptions is cli.Cli { jobs as "-j --jobs N", timeout as "-t --timeout" }
 
 table Trouble | exit_code: u8 {
   bad_input   | 2
-  lost_output | 3
+  no_results  | 3
 }
 
-type Failure { trouble: Trouble, message: Text }
+// `details` is printed below the message, and may have several lines.
+type Failure { trouble: Trouble, message: Text, details: Text = "" }
+
+fn bad_input(message: Str) -> Failure { Failure { trouble: :bad_input, message } }
+
+fn no_results(message: Str, details: Str = "") -> Failure {
+  Failure { trouble: :no_results, message, details }
+}
 
 fn load(file: Path) -> Pipeline {
-  source = io.read_text(file) catch e {
-    fail Failure { trouble: :bad_input, message: e.unquoted() }
-  }
-
-  original = parser.parse(source) catch e {
-    fail Failure { trouble: :bad_input, message: "{file.display()}: {e.message()}" }
-  }
-
+  source = io.read_text(file) catch e { fail bad_input(e.unquoted()) }
+  original = parser.parse(source) catch e { fail bad_input("{file.display()}: {e.message()}") }
   if equivalence.estimate(original).flaw() is some(flaw) {
-    fail Failure { trouble: :bad_input, message: "{file.display()}: {flaw.message}" }
+    fail bad_input("{file.display()}: {flaw.message}")
   }
 
   original
 }
 
 fn print(text: Str) {
-  io.with_stdout(add => add(text)) catch e {
-    fail Failure { trouble: :lost_output, message: "the output is incomplete: {e}" }
-  }
+  io.with_stdout(add => add(text)) catch e { fail no_results("the output is incomplete: {e}") }
 }
 
 fn find_mutant(original: Pipeline, label: Str) -> Pipeline {
   id = mutation.ids(original).first_where(id => id.label() == label)
-    else fail Failure { trouble: :bad_input, message: "the pipeline has no mutant '{label}'" }
+    else fail bad_input("the pipeline has no mutant '{label}'")
   mutation.apply(original, id)
 }
 
@@ -65,19 +78,51 @@ fn show(original: Pipeline, id: Text?, options: ShowOptions) {
   }
 }
 
-fn execute(command: Command) {
+fn explain(error: runner.Error, plan: runner.Plan) -> Failure {
+  match error {
+    :original_failed(code, output) => {
+      no_results("the test fails on the original pipeline, with exit code {code}", output)
+    }
+    :original_timed_out(output) => {
+      no_results("the test takes over {plan.timeout} on the original pipeline", output)
+    }
+    :not_run(reason) => no_results("can't run '{plan.command[0]}': {reason}")
+    :interrupted => no_results("interrupted")
+  }
+}
+
+// Returns the exit code, which is 1 if a mutant that changes the transform wasn't killed.
+fn run(original: Pipeline, plan: runner.Plan) -> u8 {
+  findings = runner.test_mutants(original, plan) catch e {
+    fail match e {
+      runner.Error(error) => explain(error, plan)
+      io.Error(error) => no_results("can't keep the mutants in a temporary folder: {error}")
+    }
+  }
+
+  print(report.results(findings))
+  score = scoring.score(findings)
+  if score.killed == score.out_of { 0 } else { 1 }
+}
+
+fn execute(command: Command) -> u8 {
   match command {
+    :run(file, words, options) => {
+      jobs = options.jobs else cores.count()
+      return run(load(file.path()), runner.Plan { command: words, jobs, timeout: options.timeout })
+    }
     :list(file) => print(report.listing(mutants.generate(load(file.path()))))
     :show(file, id, options) => show(load(file.path()), id, options)
   }
+
+  0
 }
 
 fn main() -> u8 {
   command = cli.read<Command>("transmute") catch e { return cli.report(e) }
   execute(command) catch failure {
-    message = system.unquoted_line(failure.message)
-    return io.report(failure.trouble.exit_code, "transmute: {message}")
+    io.print_error("transmute: {system.unquoted_line(failure.message)}")
+    if not failure.details.is_blank() { io.print_error(failure.details.trim_end()) }
+    failure.trouble.exit_code
   }
-
-  0
 }

@@ -1,0 +1,160 @@
+// Tests the run command on a simulated machine, where `fake_test` plays the user's test command.
+import exec
+import io
+import tasks
+import server/scenarios { CommandResult, run_command }
+import ./main as tool
+
+// What the fake tests have done, which they all share.
+port Watcher {
+  begin(id: Str)
+  end()
+}
+
+shared type Watch { ids: List<Text> = [], running: Int = 0, most_running: Int = 0 }
+
+Watch is Watcher {
+  fn begin(edit self, id: Str) {
+    @ids.push(id)
+    @running += 1
+    @most_running = max(@most_running, @running)
+  }
+
+  fn end(edit self) { @running -= 1 }
+}
+
+with Watcher = Watch {}
+
+const half_turn_matrix = "-1 0 0 0 0 -1 0 0 0 0 1 0 0 0 0 1"
+
+fn variable(name: Literal) -> Text { "{Env.get(name) else panic("the tool sets it")}" }
+
+fn fake_test(program: Str) -> u8 {
+  id = variable("MUTANT_ID")
+  match program {
+    "pass" => 0
+    "exact" => if variable("MUTANT_MATRIX") == half_turn_matrix { 0 } else { 1 }
+    "reads" => {
+      [file] = Env.args() else return 9
+      source = io.read_text("{file}") catch _ { return 9 }
+      if file == variable("MUTANT_FILE") and source.ends_with(" normalize\n") { 0 } else { 1 }
+    }
+    "broken" => {
+      Console.print("{"noise\n".repeat(5000)}no such module")
+      7
+    }
+    "hangs" => {
+      if Env.args().any(argument => argument == id) { _ = tasks.sleep(1h) }
+      0
+    }
+    "uneven" => {
+      // These end in another order than they began in, and only the negated angles fail.
+      Watcher.begin(id)
+      _ = tasks.sleep(1s * (id.size % 5 + 1))
+      Watcher.end()
+      if id.contains("negate-angle") { 1 } else { 0 }
+    }
+    else => panic("no fake test has this name")
+  }
+}
+
+const turret: [u8] = embed "../examples/turret.pipeline"
+
+fn with_tool(scene: fn()) {
+  files: [(Str, [u8])] = [("turret", turret), ("half", "q = quat 0 0 2 0 normalize")]
+  scenarios.run(tool.main, autostart: false, files: files, other_programs: fake_test, scene)
+}
+
+fn summary(result: CommandResult) -> Text { result.stdout.lines().last_items(2).join("; ") }
+
+test "a test that checks the matrix or the file kills the real change" with scenarios {
+  expected = """
+    MUTANT                VERDICT     DIFFERENCE  CHANGED STEP
+    1-transpose           equivalent  none        q = quat 0 0 -2 0 normalize
+    1-negate-quaternion   equivalent  none        q = quat 0 0 -2 0 normalize
+    1-drop-normalization  killed      6           q = quat 0 0 2 0
+
+    3 mutants: 1 killed, 0 survived, 2 equivalent, 0 timed out
+    score: 1/1 (100.0%)
+
+    """
+  with_tool(() => {
+    expect run_command("run half -- exact") == CommandResult { stdout: expected }
+    expect run_command(`run half -- reads {}`) == CommandResult { stdout: expected }
+  })
+}
+
+test "a test that always passes leaves survivors, but no equivalent one" with scenarios {
+  with_tool(() => {
+    result = run_command("run turret -- pass")
+    expect result.exit_code == 1
+    expect summary(result)
+      == "11 mutants: 0 killed, 7 survived, 4 equivalent, 0 timed out; score: 0/7 (0.0%)"
+  })
+}
+
+test "a test that hangs on a mutant times out" with scenarios {
+  with_tool(() => {
+    result = run_command("run half --timeout 2s -- hangs 1-drop-normalization")
+    expect result.exit_code == 1
+    expect summary(result)
+      == "3 mutants: 0 killed, 0 survived, 2 equivalent, 1 timed out; score: 0/1 (0.0%)"
+  })
+}
+
+test "tests run several at once, up to --jobs, and each keeps its own verdict" with scenarios {
+  jobs = each(1, 3, 100)
+  with_tool(() => {
+    // The whole run takes longer than the timeout, which is for each test alone.
+    result = run_command("run turret --jobs {jobs} --timeout 6s -- uneven")
+    expect Watcher.most_running == min(jobs, 11)
+    expect Watcher.ids[0] == "original"
+    expect Watcher.ids.size == 12 and Set.of(Watcher.ids).size == 12
+    expect result.stdout.lines()
+        .filter(line => line.contains("  killed  "))
+        .map(line => line.cut(' ').0)
+      == ["3-negate-angle-1"]
+    expect summary(result)
+      == "11 mutants: 1 killed, 6 survived, 4 equivalent, 0 timed out; score: 1/7 (14.2%)"
+  })
+}
+
+test "nothing is scored unless the test passes on the original" with scenarios {
+  with_tool(() => {
+    broken = run_command("run turret -- broken")
+    expect broken.exit_code == 3 and broken.stdout == ""
+    expect broken.stderr.lines()[0]
+      == "transmute: the test fails on the original pipeline, with exit code 7"
+    expect broken.stderr.ends_with("noise\nno such module\n") and broken.stderr.size < 5000
+
+    expect run_command("run turret -t 2s -- hangs original") == CommandResult {
+      exit_code: 3,
+      stderr: "transmute: the test takes over 2s on the original pipeline\n",
+    }
+  })
+}
+
+test "a test that can't be started isn't a kill" with scenarios {
+  with_tool(() => {
+    Exec.register_once("pass", exec.Script {})
+    Exec.register("pass", exec.Script { runnable: false })
+    expect run_command("run turret -- pass") == CommandResult {
+      exit_code: 3,
+      stderr: "transmute: can't run 'pass': it isn't executable\n",
+    }
+  })
+}
+
+test "a pipeline with no mutants has no score" with scenarios {
+  with_tool(() => {
+    scenarios.write_file("plain", "a = scale 1 2 3")
+    result = run_command("run plain -- pass")
+    expect result.exit_code == 0
+    expect result.stdout.ends_with("score: none, since no mutant changes the transform\n")
+  })
+}
+
+test "a wrong command line is refused" with scenarios {
+  arguments = each("run turret", "run turret -j 0 -- pass", "run turret -t 0s -- pass")
+  with_tool(() => { expect run_command(arguments).exit_code == 2 })
+}

@@ -1,0 +1,144 @@
+// Runs the user's test command on the original pipeline, and then on its mutants, several at a
+// time.
+import children { Children }
+import exec
+import io
+import tasks
+import ./mutants
+import ./mutation
+import ./pipeline { Pipeline }
+import ./scoring { Finding, Outcome }
+import ./transform
+
+// A program and its arguments.
+pub type Words = List<Text> where it.size > 0
+pub type Jobs = Int where it >= 1, "has to be at least 1"
+
+pub data Plan { command: Words, jobs: Jobs, timeout: Duration }
+
+// The reasons that a run gives no verdicts. `output` is the end of what the test printed.
+pub type Error =
+  | original_failed(exit_code: Int, output: Text)
+  | original_timed_out(output: Text)
+  | not_run(reason: Text)
+  | interrupted
+
+const kept_output_bytes = 4000
+
+// Each run of the test command is known by its mutant's index.
+type Running = Children<Int>
+
+pub fn test_mutants(original: Pipeline, plan: Plan) -> List<Finding> {
+  claim before run_mutants(_, _, _) { check_original returned _ }
+
+  io.with_temp_folder(folder => {
+    check_original(original, plan, folder)
+    run_mutants(original, plan, folder)
+  })
+}
+
+// Fails unless the test passes on the original. A test that always failed would kill every mutant.
+fn check_original(original: Pipeline, plan: Plan, folder: Path) {
+  claim if succeeds { outcome_of returned :passed }
+
+  var running = Running.new(max_queued_bytes: 0), output = List<u8>()
+  start(edit running, 0, "original", original, plan, folder, output: :pipe)
+  loop {
+    match next_event(edit running) {
+      :output(_, bytes) => output = (output + bytes).last_items(kept_output_bytes)
+      :exited(_, ended) => match outcome_of(ended.status) {
+        :passed => return
+        :failed => fail Error.original_failed(ended.code(), output.utf8_lossy())
+        :timed_out => fail Error.original_timed_out(output.utf8_lossy())
+      }
+      :error(_, _) | :writable(_) => {}
+    }
+  }
+}
+
+fn run_mutants(original: Pipeline, plan: Plan, folder: Path) -> List<Finding> {
+  // Every mutant is reported, and only once.
+  claim if succeeds {
+    result.map(finding => finding.mutant.id) == mutation.ids(original)
+  }
+
+  all = mutants.generate(original)
+  var running = Running.new(max_queued_bytes: 0), outcomes = Map<Int, Outcome>(), started = 0
+  while outcomes.size < all.size {
+    while started < all.size and started - outcomes.size < plan.jobs {
+      id = all[started].id
+      start(edit running, started, id.label(), mutation.apply(original, id), plan, folder, :discard)
+      started += 1
+    }
+
+    :exited(index, ended) = next_event(edit running) else continue
+    outcomes[index] = outcome_of(ended.status)
+    io.remove(file_of(all[index].id.label(), folder), durable: false)
+  }
+
+  List.filled_by(all.size, index => {
+    Finding { mutant: all[index], outcome: outcomes.get(index) else panic("every test ended") }
+  })
+}
+
+// Saves a pipeline in the folder, and starts the test command on it.
+fn start(
+  edit running: Running,
+  key: Int,
+  label: Str,
+  tested: Pipeline,
+  plan: Plan,
+  folder: Path,
+  output: exec.Stdio,
+) {
+  file = file_of(label, folder)
+  io.save(file, tested.source(), durable: false)
+  path = exec.path_argument(file)
+  options = exec.Start {
+    output,
+    error: :same_as_output,
+    group: :tree(0s),  // Whatever the test starts ends with it.
+    env: [
+      exec.Variable { name: "MUTANT_ID", value: label },
+      exec.Variable { name: "MUTANT_FILE", value: path },
+      exec.Variable {
+        name: "MUTANT_MATRIX",
+        value: transform.matrix_text(transform.evaluate(tested)),
+      },
+    ],
+  }
+
+  arguments = plan.command[1..].map(word => if word == `{}` { path } else { word })
+  child = exec.start(exec.any_program(plan.command[0], arguments), options)
+  if not running.add(key, child, plan.timeout, exec.StopOptions { grace: 1s }) {
+    panic("each mutant is started once")
+  }
+}
+
+fn file_of(label: Str, folder: Path) -> Path { "{folder}/{label}.pipeline" }
+
+fn next_event(edit running: Running) -> children.Event<Int> {
+  loop {
+    if tasks.is_canceled() { fail Error.interrupted }
+    if running.next() is some(event) { return event }
+    running.wait()
+  }
+}
+
+// Fails if the status says nothing about the pipeline, so that it can't be taken for a kill.
+fn outcome_of(status: exec.ExitStatus) -> Outcome {
+  claim succeeds == (status is :exited(_) | :killed(_) | :timed_out)
+  claim if succeeds { (result == :passed) == (status is :exited(0)) }
+  claim if succeeds { (result == :timed_out) == (status is :timed_out) }
+
+  match status {
+    :exited(0) => :passed
+    :exited(_) | :killed(_) => :failed
+    :timed_out => :timed_out
+    :not_runnable => fail Error.not_run("it isn't executable")
+    :failed(cause) => fail Error.not_run("{cause}")
+    :canceled => fail Error.interrupted
+    :needs_terminal => fail Error.not_run("it asked for the terminal")
+    :too_large => panic("a test's output has no limit")
+  }
+}
