@@ -2,6 +2,7 @@
 import cli
 import cores
 import io
+import sockets
 import system
 import ./equivalence
 import ./mutants
@@ -10,7 +11,7 @@ import ./parser
 import ./pipeline { Pipeline }
 import ./report
 import ./runner
-import ./scoring
+import ./scoring { Finding }
 import ./transform
 
 // Finds out whether your tests would catch mistakes in a 3D transform pipeline.
@@ -91,15 +92,25 @@ fn explain(error: runner.Error, plan: runner.Plan) -> Failure {
   }
 }
 
-// Returns the exit code, which is 1 if a mutant that changes the transform wasn't killed.
-fn run(original: Pipeline, plan: runner.Plan) -> u8 {
-  findings = runner.test_mutants(original, plan) catch e {
+// A signal cancels the tests, so that they're stopped and the temporary folder is removed.
+fn test_until_signal(original: Pipeline, plan: runner.Plan) -> List<Finding> {
+  (findings, received) = sockets.until_signal([:int, :term, :hup], 5s, () => {
+    runner.test_mutants(original, plan)
+  }) catch e {
     fail match e {
       runner.Error(error) => explain(error, plan)
+      io.Error(error) if error.reason is :canceled => explain(:interrupted, plan)
       io.Error(error) => no_results("can't keep the mutants in a temporary folder: {error}")
     }
   }
 
+  if received is some(signal) { Signals.exit_with_signal(signal) }
+  findings
+}
+
+// Returns the exit code, which is 1 if a mutant that changes the transform wasn't killed.
+fn run(original: Pipeline, plan: runner.Plan) -> u8 {
+  findings = test_until_signal(original, plan)
   print(report.results(findings))
   score = scoring.score(findings)
   if score.killed == score.out_of { 0 } else { 1 }

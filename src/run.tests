@@ -2,7 +2,7 @@
 import exec
 import io
 import tasks
-import server/scenarios { CommandResult, run_command }
+import server/scenarios { CommandResult, run_command, start_command }
 import ./main as tool
 
 // What the fake tests have done, which they all share.
@@ -157,4 +157,18 @@ test "a pipeline with no mutants has no score" with scenarios {
 test "a wrong command line is refused" with scenarios {
   arguments = each("run turret", "run turret -j 0 -- pass", "run turret -t 0s -- pass")
   with_tool(() => { expect run_command(arguments).exit_code == 2 })
+}
+
+test "a signal ends the run with no report, and leaves no mutant on the disk" with scenarios {
+  // The files are the user's own, the tool's copy of it, and one for each mutant that's running.
+  (waiting_on, file_count) = each(("original", 2), ("1-transpose", 3))
+  with_tool(() => {
+    process = start_command("run half -- hangs {waiting_on}")
+    expect process.wait_for_exit(10s) is none
+    expect scenarios.count_files_containing("q = quat") == file_count
+    process.signal(:int)
+    expect process.wait_for_exit(1s) == 130
+    expect process.stdout() == "" and process.stderr() == "transmute: interrupted\n"
+    expect scenarios.count_files_containing("q = quat") == 1
+  })
 }

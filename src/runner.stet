@@ -29,19 +29,25 @@ const kept_output_bytes = 4000
 type Running = Children<Int>
 
 pub fn test_mutants(original: Pipeline, plan: Plan) -> List<Finding> {
-  claim before run_mutants(_, _, _) { check_original returned _ }
+  claim before run_mutants(_, _, _, _) { check_original returned _ }
 
   io.with_temp_folder(folder => {
-    check_original(original, plan, folder)
-    run_mutants(original, plan, folder)
+    var running = Running.new(max_queued_bytes: 0)
+    {
+      check_original(edit running, original, plan, folder)
+      run_mutants(edit running, original, plan, folder)
+    } catch e {
+      running.stop_all()  // The tests get time to clean up before their files are removed.
+      fail e
+    }
   })
 }
 
 // Fails unless the test passes on the original. A test that always failed would kill every mutant.
-fn check_original(original: Pipeline, plan: Plan, folder: Path) {
+fn check_original(edit running: Running, original: Pipeline, plan: Plan, folder: Path) {
   claim if succeeds { outcome_of returned :passed }
 
-  var running = Running.new(max_queued_bytes: 0), output = List<u8>()
+  var output = List<u8>()
   start(edit running, 0, "original", original, plan, folder, output: :pipe)
   loop {
     match next_event(edit running) {
@@ -56,14 +62,19 @@ fn check_original(original: Pipeline, plan: Plan, folder: Path) {
   }
 }
 
-fn run_mutants(original: Pipeline, plan: Plan, folder: Path) -> List<Finding> {
+fn run_mutants(
+  edit running: Running,
+  original: Pipeline,
+  plan: Plan,
+  folder: Path,
+) -> List<Finding> {
   // Every mutant is reported, and only once.
   claim if succeeds {
     result.map(finding => finding.mutant.id) == mutation.ids(original)
   }
 
   all = mutants.generate(original)
-  var running = Running.new(max_queued_bytes: 0), outcomes = Map<Int, Outcome>(), started = 0
+  var outcomes = Map<Int, Outcome>(), started = 0
   while outcomes.size < all.size {
     while started < all.size and started - outcomes.size < plan.jobs {
       id = all[started].id

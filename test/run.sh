@@ -27,3 +27,52 @@ expect_text err 'no such file or folder'
 
 expect_exit 0 "$PROGRAM" --help
 expect_text out usage
+
+mkdir temp
+export TMPDIR="$PWD/temp"
+
+# Fails if a process whose id is in the file pids still runs, or if a temporary file is left.
+expect_nothing_left() {
+  for pid in $(cat pids); do
+    for _ in 1 2 3 4 5 6 7 8 9 10; do kill -0 "$pid" 2> /dev/null || continue 2; sleep 0.5; done
+    echo "process $pid is still running"
+    exit 1
+  done
+  rm pids
+  [ -z "$(ls -A temp)" ] || { echo "files were left: $(ls -AR temp)"; exit 1; }
+}
+
+# The test gets each mutant's file, and the matrix that show prints for that file.
+expect_exit 1 "$PROGRAM" run turn.pipeline -- \
+  sh -c '[ "$1" = "$MUTANT_FILE" ] && [ "$("$PROGRAM" show "$1" --matrix)" = "$MUTANT_MATRIX" ]' sh {}
+expect_text out '3 mutants: 0 killed, 2 survived, 1 equivalent, 0 timed out'
+
+expect_exit 0 "$PROGRAM" run turn.pipeline -- cmp turn.pipeline {}
+expect_text out 'score: 2/2 (100.0%)'
+expect_text out 'equivalent mutants: 1-negate-quaternion'
+
+expect_exit 3 "$PROGRAM" run turn.pipeline -- ./no-such-test
+expect_text err "can't run './no-such-test': no such file or folder"
+
+# A crash is a kill. A test that hangs is stopped, even if it ignores SIGTERM, and so is whatever
+# any test leaves behind.
+expect_exit 1 "$PROGRAM" run turn.pipeline --timeout 3s -- sh -c '
+  trap "" TERM
+  sleep 100 &
+  echo $! >> pids
+  case $MUTANT_ID in
+    1-transpose) kill -KILL $$ ;;
+    1-drop-normalization) wait ;;
+  esac'
+expect_text out '3 mutants: 1 killed, 0 survived, 1 equivalent, 1 timed out'
+expect_nothing_left
+
+# SIGTERM ends the tool and its tests.
+: > pids
+"$PROGRAM" run turn.pipeline --jobs 3 -- \
+  sh -c '[ "$MUTANT_ID" = original ] || { sleep 100 & echo $! >> pids; wait; }' > out 2> err &
+tool=$!
+while [ "$(wc -l < pids)" -lt 3 ]; do kill -0 "$tool"; sleep 0.1; done
+kill -TERM "$tool"
+expect_exit 143 wait "$tool"
+expect_nothing_left
