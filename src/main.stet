@@ -94,8 +94,10 @@ fn explain(error: runner.Error, plan: runner.Plan) -> Failure {
 
 // A signal cancels the tests, so that they're stopped and the temporary folder is removed.
 fn test_until_signal(original: Pipeline, plan: runner.Plan) -> List<Finding> {
+  // This never waits, so it wouldn't notice a signal that was being caught.
+  all = mutants.generate(original)
   (findings, received) = sockets.until_signal([:int, :term, :hup], 5s, () => {
-    runner.test_mutants(original, plan)
+    runner.test_mutants(original, all, plan)
   }) catch e {
     fail match e {
       runner.Error(error) => explain(error, plan)

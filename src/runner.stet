@@ -4,7 +4,7 @@ import children { Children }
 import exec
 import io
 import tasks
-import ./mutants
+import ./mutants { Mutant }
 import ./mutation
 import ./pipeline { Pipeline }
 import ./scoring { Finding, Outcome }
@@ -28,14 +28,15 @@ const kept_output_bytes = 4000
 // Each run of the test command is known by its mutant's index.
 type Running = Children<Int>
 
-pub fn test_mutants(original: Pipeline, plan: Plan) -> List<Finding> {
-  claim before run_mutants(_, _, _, _) { check_original returned _ }
+pub fn test_mutants(original: Pipeline, mutants: [Mutant], plan: Plan) -> List<Finding> {
+  proved require mutants.map(mutant => mutant.id) == mutation.ids(original)
+  claim before run_mutants(_, _, _, _, _) { check_original returned _ }
 
   io.with_temp_folder(folder => {
     var running = Running.new(max_queued_bytes: 0)
     {
       check_original(edit running, original, plan, folder)
-      run_mutants(edit running, original, plan, folder)
+      run_mutants(edit running, original, mutants, plan, folder)
     } catch e {
       running.stop_all()  // The tests get time to clean up before their files are removed.
       fail e
@@ -65,30 +66,32 @@ fn check_original(edit running: Running, original: Pipeline, plan: Plan, folder:
 fn run_mutants(
   edit running: Running,
   original: Pipeline,
+  mutants: [Mutant],
   plan: Plan,
   folder: Path,
 ) -> List<Finding> {
+  proved require mutants.map(mutant => mutant.id) == mutation.ids(original)
+
   // Every mutant is reported, and only once.
   claim if succeeds {
     result.map(finding => finding.mutant.id) == mutation.ids(original)
   }
 
-  all = mutants.generate(original)
   var outcomes = Map<Int, Outcome>(), started = 0
-  while outcomes.size < all.size {
-    while started < all.size and started - outcomes.size < plan.jobs {
-      id = all[started].id
+  while outcomes.size < mutants.size {
+    while started < mutants.size and started - outcomes.size < plan.jobs {
+      id = mutants[started].id
       start(edit running, started, id.label(), mutation.apply(original, id), plan, folder, :discard)
       started += 1
     }
 
     :exited(index, ended) = next_event(edit running) else continue
     outcomes[index] = outcome_of(ended.status)
-    io.remove(file_of(all[index].id.label(), folder), durable: false)
+    io.remove(file_of(mutants[index].id.label(), folder), durable: false)
   }
 
-  List.filled_by(all.size, index => {
-    Finding { mutant: all[index], outcome: outcomes.get(index) else panic("every test ended") }
+  List.filled_by(mutants.size, index => {
+    Finding { mutant: mutants[index], outcome: outcomes.get(index) else panic("every test ended") }
   })
 }
 
