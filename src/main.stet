@@ -41,7 +41,9 @@ table Trouble | exit_code: u8 {
   no_results  | 3
 }
 
-// `details` is printed below the message, and may have several lines.
+const max_detail_lines = 20
+
+// The last lines of `details` are printed below the message.
 type Failure { trouble: Trouble, message: Text, details: Text = "" }
 
 fn bad_input(message: Str) -> Failure { Failure { trouble: :bad_input, message } }
@@ -135,7 +137,7 @@ fn main() -> u8 {
   command = cli.read<Command>("transmute") catch e { return cli.report(e) }
   execute(command) catch failure {
     io.print_error("transmute: {system.unquoted_line(failure.message)}")
-    if not failure.details.is_blank() { io.print_error(failure.details.trim_end()) }
+    for line in failure.details.lines().last_items(max_detail_lines) { io.print_error("  {line}") }
     failure.trouble.exit_code
   }
 }

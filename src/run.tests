@@ -121,11 +121,11 @@ test "tests run several at once, up to --jobs, and each keeps its own verdict" w
 
 test "nothing is scored unless the test passes on the original" with scenarios {
   with_tool(() => {
-    broken = run_command("run turret -- broken")
-    expect broken.exit_code == 3 and broken.stdout == ""
-    expect broken.stderr.lines()[0]
-      == "transmute: the test fails on the original pipeline, with exit code 7"
-    expect broken.stderr.ends_with("noise\nno such module\n") and broken.stderr.size < 5000
+    expect run_command("run turret -- broken") == CommandResult {
+      exit_code: 3,
+      stderr: "transmute: the test fails on the original pipeline, with exit code 7\n"
+        + "{"  noise\n".repeat(19)}  no such module\n",
+    }
 
     expect run_command("run turret -t 2s -- hangs original") == CommandResult {
       exit_code: 3,
