@@ -11,8 +11,7 @@ pub fn listing(mutants: [Mutant]) -> Text {
   }
 
   equivalent = mutants.count(mutant => mutant.is_equivalent)
-  total = mutants.size.with_noun("mutant", "mutants")
-  "{unicode.format_table(rows, [])}\n{total}, {equivalent} equivalent\n"
+  "{unicode.format_table(rows, [])}\n{count_text(mutants.size)}, {equivalent} equivalent\n"
 }
 
 pub fn results(findings: [Finding]) -> Text {
@@ -38,9 +37,14 @@ fn warning(findings: [Finding]) -> Text {
 
 fn summary(findings: [Finding]) -> Text {
   counts = scoring.tally(findings)
-  "{findings.size.with_noun("mutant", "mutants")}: {counts.killed} killed, "
+  "{count_text(findings.size)}: {counts.killed} killed, "
     + "{counts.survived} survived, {counts.equivalent} equivalent, {counts.timed_out} timed out\n"
     + "score: {score_text(scoring.score(findings))}\n"
+}
+
+// Unlike `with_noun`, this adds no commas, which separate the summary's counts.
+fn count_text(count: Int) -> Text {
+  if count == 1 { "1 mutant" } else { "{count} mutants" }
 }
 
 fn score_text(score: Score) -> Text {

@@ -1,0 +1,25 @@
+#!/bin/sh
+# Runs a pipeline of 501 steps through the built program, $PROGRAM, with many tests at once.
+set -eu
+
+awk 'BEGIN {
+  print "all0 = scale 1 2 3"
+  for (i = 1; i <= 250; i++) {
+    if (i % 2) print "turn" i " = euler zyx " i " 20 30"
+    else print "turn" i " = quat 1 2 " i " 4 normalize"
+    print "all" i " = compose all" i - 1 " turn" i
+  }
+}' > long.pipeline
+
+# Only the 125 negated quaternions are equivalent. The test fails on just the 250 transposes.
+code=0
+"$PROGRAM" run long.pipeline --jobs 32 -- sh -c '[ "${MUTANT_ID#*-}" != transpose ]' > out || code=$?
+[ "$code" = 1 ]
+grep -qx '1250 mutants: 250 killed, 875 survived, 125 equivalent, 0 timed out' out
+[ "$(grep -c -- '-transpose  *killed' out)" = 250 ]
+[ "$(grep -c -- '-negate-quaternion  *equivalent' out)" = 125 ]
+
+# Another run gives the same ids, in the same order.
+"$PROGRAM" list long.pipeline > listed
+grep -o '^[0-9]*-[^ ]*' out > run_ids
+grep -o '^[0-9]*-[^ ]*' listed | diff run_ids -
