@@ -20,3 +20,21 @@
    and no two mutants share one.
 5. A mutant is called killed only if my test passed on the original and then failed on that mutant.
 6. No more tests run at once than I asked for, and none is left running when the tool ends.
+
+## Other rules
+- The score is rounded down to a tenth of a percent. If no mutant changes the transform, there's no
+  score, and the exit code is 0.
+- Equivalence is judged on the whole pipeline's transform, so a change that a later step hides is
+  equivalent.
+- Operators don't look at a step's numbers. Negating an angle of 0 still makes a mutant, which is
+  equivalent.
+- A pipeline is refused if its transform overflows, or if errors in the 12th digit of its steps
+  could move an entry of its 3 by 3 part by over 0.001 (or 0.1% of the largest entry, if that's more).
+- A mutant that overflows isn't equivalent. It's tested with `Infinity` or `NaN` in `MUTANT_MATRIX`.
+- A quaternion of four zeros is refused, with or without `normalize`.
+- A step's name has only ASCII letters, digits and `_`, and no two steps share one.
+- The test has no input and its output is dropped, except that up to its last 20 lines are shown if
+  it doesn't pass on the original.
+- A test that times out or is interrupted gets SIGTERM, and SIGKILL a second later. Processes that a
+  test leaves behind are killed when it ends.
+- If any test can't be started, or the tool is interrupted, there's no report.
