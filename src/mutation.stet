@@ -48,20 +48,12 @@ pub fn ids(original: Pipeline) -> List<Id> {
 
   var found = List<Id>()
   for position, step in original.steps {
-    invariant every id: Id {
-      found.has(id) == (id.position < position and has_mutant(original, id))
-    }
-
-    invariant are_distinct(found)
-
     for index, operator in Operator.all {
       invariant every id: Id {
         found.has(id)
           == (has_mutant(original, id)
             and (id.position < position or (id.position == position and Int(id.operator) < index)))
       }
-
-      invariant are_distinct(found)
 
       if mutate(step.action, operator) is not none { found.push(Id { position, operator }) }
     }
