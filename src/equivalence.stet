@@ -4,7 +4,6 @@
 // translation cancels out, and a real change can be tiny, in a model that's scaled down. So each
 // pipeline is also evaluated several times with a small error put into every step, and how far an
 // entry of the matrix then moves is the tolerance for that entry.
-import arrays
 import random
 import ./pipeline { Action, Pipeline, Vector }
 import ./transform { Matrix, Transform }
@@ -67,8 +66,9 @@ pub fn difference(a: Transform, b: Transform) -> F64 {
 }
 
 fn gaps(a: Transform, b: Transform) -> [F64; 12] {
-  (left, right) = (transform.entries(a), transform.entries(b))
-  arrays.filled_by(index => (left[index] - right[index]).abs())
+  var found = transform.entries(a)
+  for index, entry in transform.entries(b) { found[index] = (found[index] - entry).abs() }
+  found
 }
 
 fn perturb(action: Action, exact: Transform, edit rng: random.Rng) -> Transform {

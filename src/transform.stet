@@ -1,5 +1,4 @@
 // Works out the transform that a pipeline stands for.
-import arrays
 import vectors { vec3 }
 import extra/space
 import ./pipeline { Action, Euler, Pipeline, Quaternion, Vector }
@@ -38,7 +37,8 @@ fn quaternion_matrix(quat: Quaternion) -> Matrix {
 
   // Dividing by the largest part first keeps the squares from overflowing or vanishing.
   largest = max(quat.vector.max_abs_component(), quat.w.abs())
-  scaled = space.Quat { parts: arrays.map(written.parts, part => part / largest) }
+  var scaled = copy written
+  for edit part in scaled.parts { part /= largest }
   Matrix.from_quat(scaled.normalize() else panic("the parser refuses a quaternion of zeros"))
 }
 
