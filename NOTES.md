@@ -30,7 +30,8 @@
   equivalent.
 - A pipeline is refused if its transform overflows, or if errors in the 12th digit of its steps
   could move an entry of its 3 by 3 part by over 0.001 (or 0.1% of the largest entry, if that's more).
-- A mutant that overflows isn't equivalent. It's tested with `Infinity` or `NaN` in `MUTANT_MATRIX`.
+- A mutant whose matrix overflows isn't equivalent. It's tested with `Infinity` or `NaN` in
+  `MUTANT_MATRIX`.
 - A quaternion of four zeros is refused, with or without `normalize`.
 - A step's name has only ASCII letters, digits and `_`, and no two steps share one.
 - The test has no input and its output is dropped, except that up to its last 20 lines are shown if

@@ -47,15 +47,22 @@ pub fn Estimate.flaw(self) -> Flaw? {
   none
 }
 
-pub fn are_equivalent(a: Estimate, b: Estimate) -> Bool {
-  for index, gap in gaps(a.value, b.value) {
-    tolerance = a.tolerances[index] + b.tolerances[index]
-
-    // An infinite tolerance means that a mutant overflowed, which isn't a match.
-    if not (gap <= tolerance and tolerance.is_finite()) { return false }
+// `original` mustn't have a flaw, but the mutant may.
+pub fn are_equivalent(original: Estimate, mutant: Estimate) -> Bool {
+  for index, gap in gaps(original.value, mutant.value) {
+    tolerance = original.tolerances[index] + mutant_tolerance(mutant, index)
+    if not (gap <= tolerance and gap.is_finite()) { return false }
   }
 
   true
+}
+
+// Returns how much of a gap in one entry can be put down to the mutant's own rounding.
+fn mutant_tolerance(mutant: Estimate, index: Int) -> F64 {
+  tolerance = mutant.tolerances[index]
+
+  // A trial that overflowed says nothing about rounding.
+  if tolerance.is_finite() { tolerance } else { 0.0 }
 }
 
 // Returns the largest change in any entry of the matrix. It isn't finite if one overflowed.

@@ -40,6 +40,12 @@ test "what a later step hides is equivalent" {
   expect equivalents("e = euler xyz 0 0 30\nflat = scale 0 0 1\nc = compose e flat").size == 6
 }
 
+test "a mutant with the original's matrix is equivalent, even if a trial of it overflows" {
+  // Without its normalization, this quaternion's matrix is just short of the largest float.
+  source = "q = quat 0 0 9.480751908109176e153 0 normalize\nflat = scale 0 0 0\nc = compose q flat"
+  expect equivalents(source).has("1-drop-normalization")
+}
+
 test "a huge translation or a tiny scale doesn't hide a wrong rotation" {
   other = each("translate 1e18 1e18 1e18", "scale 1e-100 1e-100 2e-100")
   expect equivalents("e = euler zyx 10 20 30\nb = {other}\nc = compose e b") == []
