@@ -8,6 +8,9 @@
 - **How equal is "equals"?** Floating point makes exact equality useless, so transforms are equal if
   an error in the 12th digit of each step could explain their difference. Dropping the normalization
   of `0 0 0.7071 0.7071` is therefore a real change, though a small one.
+- **What if a mutant is lost in rounding, and the original isn't?** Rules 1 and 2 then can't both be
+  kept for sure. Its own errors may explain no more than would get a pipeline refused (see below).
+  Past that it counts as a real change, since a test can see the difference in its matrix.
 - **What does a quaternion do without its normalization?** Libraries differ. Here it goes through
   the usual matrix formula, with `1 - 2(y² + z²)` on the diagonal, as in glam, Eigen and three.js.
 

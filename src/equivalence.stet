@@ -37,20 +37,25 @@ pub fn estimate(pipeline: Pipeline) -> Estimate {
 pub fn Estimate.flaw(self) -> Flaw? {
   if not @tolerances.all(tolerance => tolerance.is_finite()) { return :overflows }
 
-  // The translation is left out, since it may well be 0 after a long move there and back.
-  limit = 1e-3 * max(largest_entry(@value.linear), 1.0)
+  limit = @tolerance_limit()
   for index, tolerance in @tolerances {
-    is_translation = index % 4 == 3
-    if not is_translation and tolerance > limit { return :unstable }
+    if not is_translation(index) and tolerance > limit { return :unstable }
   }
 
   none
 }
 
+// Returns the tolerance past which an entry of the 3 by 3 part is lost in rounding. The translation
+// has no such limit, since it may well be 0 after a long move there and back.
+fn Estimate.tolerance_limit(self) -> F64 { 1e-3 * max(largest_entry(@value.linear), 1.0) }
+
+fn is_translation(index: Int) -> Bool { index % 4 == 3 }
+
 // `original` mustn't have a flaw, but the mutant may.
 pub fn are_equivalent(original: Estimate, mutant: Estimate) -> Bool {
+  limit = original.tolerance_limit()
   for index, gap in gaps(original.value, mutant.value) {
-    tolerance = original.tolerances[index] + mutant_tolerance(mutant, index)
+    tolerance = original.tolerances[index] + mutant_tolerance(mutant, index, limit)
     if not (gap <= tolerance and gap.is_finite()) { return false }
   }
 
@@ -58,11 +63,14 @@ pub fn are_equivalent(original: Estimate, mutant: Estimate) -> Bool {
 }
 
 // Returns how much of a gap in one entry can be put down to the mutant's own rounding.
-fn mutant_tolerance(mutant: Estimate, index: Int) -> F64 {
+fn mutant_tolerance(mutant: Estimate, index: Int, limit: F64) -> F64 {
   tolerance = mutant.tolerances[index]
 
   // A trial that overflowed says nothing about rounding.
-  if tolerance.is_finite() { tolerance } else { 0.0 }
+  if not tolerance.is_finite() { return 0.0 }
+
+  // With no limit, a mutant that's lost in rounding would match any original.
+  if is_translation(index) { tolerance } else { min(tolerance, limit) }
 }
 
 // Returns the largest change in any entry of the matrix. It isn't finite if one overflowed.

@@ -6,6 +6,10 @@ fn equivalents(source: Str) -> List<Text> {
   generate(parser.parse(source)).filter(m => m.is_equivalent).map(m => m.id.label())
 }
 
+fn changing(source: Str) -> List<Text> {
+  generate(parser.parse(source)).filter(m => not m.is_equivalent).map(m => m.id.label())
+}
+
 fn commute(first: Str, second: Str) -> Bool {
   equivalents("a = {first}\nb = {second}\nc = compose a b").has("3-swap-order")
 }
@@ -44,6 +48,17 @@ test "a mutant with the original's matrix is equivalent, even if a trial of it o
   // Without its normalization, this quaternion's matrix is just short of the largest float.
   source = "q = quat 0 0 9.480751908109176e153 0 normalize\nflat = scale 0 0 0\nc = compose q flat"
   expect equivalents(source).has("1-drop-normalization")
+}
+
+test "a mutant that's lost in rounding errors isn't hidden by them" {
+  // Two eighths of a turn leave nothing along x. With one negated they cancel, and the squarings
+  // then blow up the error in a 1.
+  var source = "e = euler zxz 45 0 45\nflat = scale 1 0 0\nall0 = compose e flat\n"
+  for index in 0..each(42, 50) {
+    source.add("all{index + 1} = compose all{index} all{index}\n")
+  }
+
+  expect changing(source) == ["1-negate-angle-1", "1-negate-angle-3"]
 }
 
 test "a huge translation or a tiny scale doesn't hide a wrong rotation" {
@@ -89,8 +104,7 @@ test "rotations about one axis commute, at any scale" (
 test "errors don't pile up along a long chain until they hide a change" {
   var source = "turn = quat 1 2 3 4 normalize\nall0 = quat 1 2 3 5 normalize\n"
   for index in 0..150 { source.add("all{index + 1} = compose all{index} turn\n") }
-  changing = generate(parser.parse(source)).filter(mutant => not mutant.is_equivalent)
-  expect changing.map(mutant => mutant.id.label())
+  expect changing(source)
     == ["1-transpose", "1-drop-normalization", "2-transpose", "2-drop-normalization"]
 }
 
