@@ -5,6 +5,7 @@
 // pipeline is also evaluated several times with a small error put into every step, and how far an
 // entry of the matrix then moves is the tolerance for that entry.
 import random
+import vectors { vec3 }
 import ./pipeline { Action, Pipeline, Vector }
 import ./transform { Matrix, Transform }
 
@@ -87,19 +88,41 @@ fn gaps(a: Transform, b: Transform) -> [F64; 12] {
 }
 
 fn perturb(action: Action, exact: Transform, edit rng: random.Rng) -> Transform {
-  // A rotation's entries are differences of products, so even one near 0 has a full-sized error.
-  floor = if action is :quat(_) | :euler(_) { largest_entry(exact.linear) } else { 0.0 }
-  linear = Matrix {
-    x: perturb_vector(exact.linear.x, floor, edit rng),
-    y: perturb_vector(exact.linear.y, floor, edit rng),
-    z: perturb_vector(exact.linear.z, floor, edit rng),
+  is_rotation = action is :quat(_) | :euler(_)
+  floors = if is_rotation {
+    rotation_floors(exact.linear)
+  } else {
+    Matrix.from_scale(Vector.zero())
   }
 
-  Transform { linear, at: perturb_vector(exact.at, 0.0, edit rng) }
+  linear = Matrix {
+    x: perturb_vector(exact.linear.x, floors.x, edit rng),
+    y: perturb_vector(exact.linear.y, floors.y, edit rng),
+    z: perturb_vector(exact.linear.z, floors.z, edit rng),
+  }
+
+  Transform { linear, at: perturb_vector(exact.at, Vector.zero(), edit rng) }
 }
 
-fn perturb_vector(exact: Vector, floor: F64, edit rng: random.Rng) -> Vector {
-  exact.map(entry => entry + error_scale(entry, floor) * step_error * (2.0 * rng.float() - 1.0))
+// A rotation's entries are differences of products, so even one near 0 has a full-sized error. A
+// long quaternion's products can be far over 1. But an entry then has the same two as its mirror
+// image across the diagonal, and one of those entries is their sum.
+fn rotation_floors(rotation: Matrix) -> Matrix {
+  full_size = vec3(1.0, 1.0, 1.0) * min(largest_entry(rotation), 1.0)
+  Matrix { x, y, z } = rotation.transpose()
+  Matrix { x: x.abs().max(full_size), y: y.abs().max(full_size), z: z.abs().max(full_size) }
+}
+
+fn perturb_vector(exact: Vector, floors: Vector, edit rng: random.Rng) -> Vector {
+  Vector {
+    x: perturb_entry(exact.x, floors.x, edit rng),
+    y: perturb_entry(exact.y, floors.y, edit rng),
+    z: perturb_entry(exact.z, floors.z, edit rng),
+  }
+}
+
+fn perturb_entry(exact: F64, floor: F64, edit rng: random.Rng) -> F64 {
+  exact + error_scale(exact, floor) * step_error * (2.0 * rng.float() - 1.0)
 }
 
 // Below the smallest normal float, rounding errors stop shrinking with the number.

@@ -61,6 +61,22 @@ test "a mutant that's lost in rounding errors isn't hidden by them" {
   expect changing(source) == ["1-negate-angle-1", "1-negate-angle-3"]
 }
 
+test "the huge entries of a long quaternion don't hide a change in a small one" {
+  // Only the last entry of the diagonal is kept, and it's -1 in place of 1 without the
+  // normalization.
+  (size, offset) = each(("1", "0"), ("1e-6", "0"), ("0", "1"))
+  source = """
+    q = quat 1 0 1e7 0 normalize
+    size = scale 0 0 {size}
+    offset = translate 0 0 {offset}
+    start = compose size offset
+    turned = compose start q
+    only_z = scale 0 0 1
+    all = compose turned only_z
+    """
+  expect changing(source).has("1-drop-normalization")
+}
+
 test "a huge translation or a tiny scale doesn't hide a wrong rotation" {
   other = each("translate 1e18 1e18 1e18", "scale 1e-100 1e-100 2e-100")
   expect equivalents("e = euler zyx 10 20 30\nb = {other}\nc = compose e b") == []
@@ -86,13 +102,15 @@ test "rotations about one axis commute, at any scale" (
   first: i16,
   second: i16,
   exponent: i8,
+  is_normalized: Bool,
 ) {
   if axis == [0, 0, 0] { return }
   along = axis.map(part => "{part}").join(" ")
   size = "1.1e{2 * Int(exponent) - 64}"  // This reaches the floats that have lost their precision.
+  suffix = if is_normalized { "normalize" } else { "" }
   source = """
-    a = quat {along} {first}.1 normalize
-    b = quat {along} {second}.3 normalize
+    a = quat {along} {first}.1 {suffix}
+    b = quat {along} {second}.3 {suffix}
     turn = compose a b
     size = scale {size} {size} {size}
     all = compose turn size
