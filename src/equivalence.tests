@@ -1,0 +1,138 @@
+// These tests hold the tolerance in place. Their figures come from NOTES.md, and not from the
+// module's constants.
+import ./parser
+import ./pipeline { Step }
+
+fn estimate_of(source: Str) -> Estimate { estimate(parser.parse(source)) }
+
+// Compares two pipelines, which should give the same answer whichever is taken as the original.
+fn are_alike(a: Str, b: Str) -> Bool {
+  answer = are_equivalent(estimate_of(a), estimate_of(b))
+  expect are_equivalent(estimate_of(b), estimate_of(a)) == answer
+  answer
+}
+
+// An error in the 12th digit covers a change in the 13th, but not one in the 11th.
+test are_alike {
+  "a = scale 1 1 1", "a = scale 1 1.0000000000005 1"               => true
+  "a = scale 1 1 1", "a = scale 1 1.000000000003 1"                => false
+  "a = scale 1e-90 1 1", "a = scale 1.0000000000005e-90 1 1"       => true
+  "a = scale 1e-90 1 1", "a = scale 1.000000000003e-90 1 1"        => false
+  "a = translate 0 0 1e90", "a = translate 0 0 1.0000000000005e90" => true
+  "a = translate 0 0 1e90", "a = translate 0 0 1.000000000003e90"  => false
+  "a = quat 0 0 0 1", "a = quat 2.5e-13 0 0 1"                     => true
+  "a = quat 0 0 0 1", "a = quat 1.5e-12 0 0 1"                     => false
+  "a = euler xyz 0 0 0", "a = euler xyz 0 3e-11 0"                 => true
+  "a = euler xyz 0 0 0", "a = euler xyz 0 2e-10 0"                 => false
+  "a = scale 0 1 1", "a = scale 1e-300 1 1"                        => false
+  "a = translate 0 1 1", "a = translate 1e-300 1 1"                => false
+}
+
+test "a change in any one entry is seen" {
+  index = each(0..12)
+  expect not are_equivalent(uncertain(1.0, 0, 0.0), Estimate {
+    value: with_entry_moved(Transform.identity(), index, 1e-15),
+    tolerances: [0.0; 12],
+  })
+}
+
+fn with_entry_moved(value: Transform, index: Int, by: F64) -> Transform {
+  var e = transform.entries(value)
+  e[index] += by
+  linear = Matrix {
+    x: vec3(e[0], e[4], e[8]),
+    y: vec3(e[1], e[5], e[9]),
+    z: vec3(e[2], e[6], e[10]),
+  }
+
+  Transform { linear, at: vec3(e[3], e[7], e[11]) }
+}
+
+// Each step gets other random errors. With too few trials, some would get only small ones.
+test "a step's tolerance is near an error in its 12th digit, wherever the step is" {
+  var steps = List<Step>()
+  for _ in 0..150 {
+    steps.push(Step { name: "move", action: :translate(vec3(1.0, 1.0, 1.0)) })
+    tolerances = estimate(Pipeline { steps }).tolerances
+    for index in [0, 3, 5, 7, 10, 11] { expect 0.2e-12 <= tolerances[index] <= 1.001e-12 }
+  }
+}
+
+test "an entry where a long quaternion's products cancel has the error of those products" {
+  found = estimate_of("q = quat 1e4 1e4 1e4 1e4")  // Each product is 2e8, and their sum is 4e8.
+  for index in [1, 6, 8] {
+    expect transform.entries(found.value)[index] == 0.0
+    expect 0.8e-4 <= found.tolerances[index] <= 4.001e-4
+  }
+}
+
+test "rounding that only one of the two pipelines has isn't a difference" {
+  // One order has exact zeros, with no tolerance, where the other has what's left of the turns.
+  last = each("translate 0 0 5", "scale 0 0 5")
+  steps = """
+    there = quat 1 2 3 4 normalize
+    back = quat -1 -2 -3 4 normalize
+    still = compose there back
+    last = {last}
+    """
+  (a, b) = ("{steps}\nall = compose still last", "{steps}\nall = compose last still")
+  expect difference(estimate_of(a).value, estimate_of(b).value) > 0.0
+  expect are_alike(a, b)
+}
+
+// Returns a uniform scale that's exact, apart from one entry.
+fn uncertain(size: F64, index: Int, tolerance: F64) -> Estimate {
+  var tolerances = [0.0; 12]
+  tolerances[index] = tolerance
+  linear = Matrix.from_scale(vec3(size, size, size))
+  Estimate { value: Transform { linear, at: Vector.zero() }, tolerances }
+}
+
+fn flaw_of(size: F64, index: Int, tolerance: F64) -> Flaw? {
+  uncertain(size, index, tolerance).flaw()
+}
+
+// The limit is 0.001, or 0.1% of the largest entry if that's more. Entry 3 is in the translation.
+test flaw_of {
+  1.0, 0, 0.00099        => none
+  1.0, 0, 0.00101        => :unstable
+  1e-9, 10, 0.00099      => none
+  1e-9, 10, 0.00101      => :unstable
+  -500.0, 6, 0.499       => none
+  -500.0, 6, 0.501       => :unstable
+  1.0, 3, 1e300          => none
+  1.0, 3, F64.infinity() => :overflows
+  1.0, 0, F64.nan()      => :overflows
+}
+
+test "each squaring doubles the errors, until the pipeline is refused" {
+  // 2^28 errors of 1e-12 are under 0.0003, and 2^31 of them are over 0.002.
+  (count, expected) = each((28, none), (31, some(Flaw.unstable)))
+  var source = "all0 = scale 1 1 1\n"
+  for index in 0..count {
+    source.add("all{index + 1} = compose all{index} all{index}\n")
+  }
+
+  expect estimate_of(source).flaw() == expected
+}
+
+// Says whether a mutant's own tolerance for one entry covers a gap there.
+fn covers(index: Int, tolerance: F64, gap: F64) -> Bool {
+  mutant = uncertain(1.0, index, tolerance)
+  moved = Estimate { ..mutant, value: with_entry_moved(mutant.value, index, gap) }
+  are_equivalent(uncertain(1.0, 0, 0.0), moved)
+}
+
+test covers {
+  1, 1e-6, 0.99e-6                  => true
+  1, 1e-6, 1.01e-6                  => false
+  1, 100.0, 0.00099                 => true
+  1, 100.0, 0.00101                 => false
+  7, 100.0, 99.0                    => true
+  7, 100.0, 101.0                   => false
+  7, F64.infinity(), 0.0            => true
+  7, F64.infinity(), 1e-9           => false
+  7, F64.nan(), 0.0                 => true
+  7, F64.infinity(), F64.infinity() => false
+  1, 1.0, F64.nan()                 => false
+}
