@@ -112,15 +112,20 @@ fn test_until_signal(original: Pipeline, plan: runner.Plan) -> List<Finding> {
   findings
 }
 
-// Returns the exit code, which is 1 if a mutant that changes the transform wasn't killed.
+// Returns the exit code.
 fn run(original: Pipeline, plan: runner.Plan) -> u8 {
   findings = test_until_signal(original, plan)
   print(report.results(findings))
-  score = scoring.score(findings)
-  if score.killed == score.out_of { 0 } else { 1 }
+  scoring.exit_code(findings)
 }
 
 fn execute(command: Command) -> u8 {
+  claim if succeeds and command is :run(_, _, _) {
+    any test_until_signal(_, _) returned findings {
+      result == if scoring.are_all_caught(findings) { 0 } else { 1 }
+    }
+  }
+
   match command {
     :run(file, words, options) => {
       jobs = options.jobs else cores.count()
@@ -134,6 +139,10 @@ fn execute(command: Command) -> u8 {
 }
 
 fn main() -> u8 {
+  // A run that broke off can't be taken for a pass, or for a weak test.
+  claim execute never failed or result == 2 or result == 3
+  claim every execute(_) returned code { result == code }
+
   command = cli.read<Command>("transmute") catch e { return cli.report(e) }
   execute(command) catch failure {
     io.print_error("transmute: {system.unquoted_line(failure.message)}")

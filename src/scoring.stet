@@ -70,7 +70,20 @@ pub fn Score.per_mille(self) -> Int? {
   claim (result is none) == (@out_of == 0)
 
   // It's rounded down, so a test that missed a mutant is never shown 100%.
+  claim if result is some(share) { share * @out_of <= 1000 * @killed < (share + 1) * @out_of }
   claim (result == 1000) == (@out_of > 0 and @killed == @out_of)
 
   if @out_of == 0 { none } else { @killed * 1000 / @out_of }
+}
+
+// Returns 1 if a mutant that changes the transform wasn't killed.
+pub fn exit_code(findings: [Finding]) -> u8 {
+  claim result == if are_all_caught(findings) { 0 } else { 1 }
+
+  final = score(findings)
+  if final.killed == final.out_of { 0 } else { 1 }
+}
+
+pub spec fn are_all_caught(findings: [Finding]) -> Bool {
+  every finding in findings { finding.mutant.is_equivalent or finding.outcome == :failed }
 }
