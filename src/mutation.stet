@@ -31,6 +31,44 @@ spec fn applies(operator: Operator, action: Action) -> Bool {
   }
 }
 
+// Says whether `after` is `before` with the operator's mistake in it, and no other change.
+spec fn has_mistake(after: Action, before: Action, operator: Operator) -> Bool {
+  match (before, after) {
+    (:compose(first, second), :compose(new_first, new_second)) => {
+      new_first == second and new_second == first
+    }
+    (:quat(was), :quat(now)) => {
+      is_turned_back = operator is :transpose | :negate_quaternion
+      is_negated_if(is_turned_back, was.vector.x, now.vector.x)
+        and is_negated_if(is_turned_back, was.vector.y, now.vector.y)
+        and is_negated_if(is_turned_back, was.vector.z, now.vector.z)
+        and is_negated_if(operator is :negate_quaternion, was.w, now.w)
+        and now.is_normalized == (was.is_normalized and operator is not :drop_normalization)
+    }
+    (:euler(was), :euler(now)) => every turn in 0..3 {
+      // Each turn keeps its axis, wherever it ends up.
+      place = if operator is :swap_order | :transpose { 2 - turn } else { turn }
+      now.order.name.get(place) == was.order.name.get(turn)
+        and is_negated_if(negates_turn(operator, turn), was.degrees[turn], now.degrees[place])
+    }
+    else => false
+  }
+}
+
+spec fn negates_turn(operator: Operator, turn: Int) -> Bool {
+  match operator {
+    :transpose => true
+    :negate_angle_1 => turn == 0
+    :negate_angle_2 => turn == 1
+    :negate_angle_3 => turn == 2
+    else => false
+  }
+}
+
+spec fn is_negated_if(is_negated: Bool, was: F64, now: F64) -> Bool {
+  identical(now, if is_negated { -was } else { was })
+}
+
 spec fn has_mutant(original: Pipeline, id: Id) -> Bool {
   id.position < original.steps.size and applies(id.operator, original.steps[id.position].action)
 }
@@ -66,7 +104,14 @@ pub fn ids(original: Pipeline) -> List<Id> {
 pub fn apply(original: Pipeline, id: Id) -> Pipeline {
   proved require has_mutant(original, id)
 
-  // No other step changes.
+  claim has_mistake(
+    result.steps[id.position].action,
+    original.steps[id.position].action,
+    id.operator,
+  )
+
+  // Nothing else changes.
+  claim result.steps[id.position].name == original.steps[id.position].name
   claim result.steps.size == original.steps.size
   claim every position in 0..original.steps.size {
     position == id.position or identical(result.steps[position], original.steps[position])
@@ -81,6 +126,7 @@ pub fn apply(original: Pipeline, id: Id) -> Pipeline {
 // Returns none if the operator doesn't apply to this kind of step.
 fn mutate(action: Action, operator: Operator) -> Action? {
   claim (result is not none) == applies(operator, action)
+  claim if result is some(mutated) { has_mistake(mutated, action, operator) }
 
   match action {
     :scale(_) | :translate(_) => none
