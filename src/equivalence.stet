@@ -15,7 +15,13 @@ const step_error = 1e-12
 const trial_count = 8
 
 // `tolerances` is in the order of `transform.entries`.
-pub data Estimate { value: Transform, tolerances: [F64; 12] }
+pub type Estimate { pub readonly value: Transform, pub readonly tolerances: [F64; 12] }
+  claim every index in 0..12 { suits(@tolerances[index], transform.entries(@value)[index]) }
+
+// No tolerance is negative, and an entry that overflowed has no finite one.
+spec fn suits(tolerance: F64, entry: F64) -> Bool {
+  if tolerance.is_finite() { tolerance >= 0.0 and entry.is_finite() }
+}
 
 // The reasons that nothing can be compared with a transform.
 pub table Flaw | message: Str {
@@ -24,18 +30,33 @@ pub table Flaw | message: Str {
 }
 
 pub fn estimate(pipeline: Pipeline) -> Estimate {
+  claim identical(result.value, transform.evaluate(pipeline))
+
   value = transform.evaluate(pipeline)
   var tolerances = [0.0; 12]
   var rng = random.new(0)  // The seed is fixed, so that every run gives the same verdicts.
-  for _ in 0..trial_count {
+  for done in 0..trial_count {
+    invariant every at in 0..12 { tolerances[at].is_nan() or tolerances[at] >= 0.0 }
+    invariant done == 0 or every at in 0..12 { suits(tolerances[at], transform.entries(value)[at]) }
+
     trial = transform.evaluate_with(pipeline, (action, exact) => perturb(action, exact, edit rng))
-    for index, gap in gaps(value, trial) { tolerances[index] = max(tolerances[index], gap) }
+    for index, gap in gaps(value, trial) {
+      invariant every at in 0..12 { tolerances[at].is_nan() or tolerances[at] >= 0.0 }
+      invariant every at in 0..index { suits(tolerances[at], transform.entries(value)[at]) }
+
+      tolerances[index] = max(tolerances[index], gap)
+    }
   }
 
   Estimate { value, tolerances }
 }
 
 pub fn Estimate.flaw(self) -> Flaw? {
+  claim (result is none) == every index in 0..12 {
+    @tolerances[index].is_finite()
+      and not (index % 4 != 3 and @tolerances[index] > thousandth_of(@value))
+  }
+
   if not @tolerances.all(tolerance => tolerance.is_finite()) { return :overflows }
 
   limit = @tolerance_limit()
@@ -46,21 +67,70 @@ pub fn Estimate.flaw(self) -> Flaw? {
   none
 }
 
+// Returns 0.001, or 0.1% of the largest entry of the 3 by 3 part if that's more.
+spec fn thousandth_of(value: Transform) -> F64 { 0.001 * max(largest_entry(value.linear), 1.0) }
+
 // Returns the tolerance past which an entry of the 3 by 3 part is lost in rounding. The translation
 // has no such limit, since it may well be 0 after a long move there and back.
 fn Estimate.tolerance_limit(self) -> F64 { 1e-3 * max(largest_entry(@value.linear), 1.0) }
 
 fn is_translation(index: Int) -> Bool { index % 4 == 3 }
 
-// `original` mustn't have a flaw, but the mutant may.
+pub spec fn have_same_matrix(a: Transform, b: Transform) -> Bool {
+  every index in 0..12 { transform.entries(a)[index] == transform.entries(b)[index] }
+}
+
+// Says that the mutant didn't overflow, and that its 3 by 3 part is within 0.2% of the original's.
+pub spec fn are_near(original: Transform, mutant: Transform) -> Bool {
+  every index in 0..12 {
+    gap = gap_at(original, mutant, index)
+    gap.is_finite() and (index % 4 == 3 or gap <= thousandth_of(original) + thousandth_of(original))
+  }
+}
+
+spec fn gap_at(a: Transform, b: Transform, index: Int) -> F64 {
+  require 0 <= index < 12
+
+  (transform.entries(a)[index] - transform.entries(b)[index]).abs()
+}
+
 pub fn are_equivalent(original: Estimate, mutant: Estimate) -> Bool {
+  proved require original.flaw() is none
+  claim if have_same_matrix(original.value, mutant.value) { result }
+  claim if result { are_near(original.value, mutant.value) }
+
   limit = original.tolerance_limit()
+  prove limit >= 0.0
   for index, gap in gaps(original.value, mutant.value) {
+    invariant every at in 0..index {
+      gap_at(original.value, mutant.value, at).is_finite()
+        and (at % 4 == 3 or gap_at(original.value, mutant.value, at) <= limit + limit)
+    }
+
+    prove original.tolerances[index] >= 0.0
+    prove transform.entries(original.value)[index].is_finite()
+    prove if have_same_matrix(original.value, mutant.value) { gap == 0.0 }
     tolerance = original.tolerances[index] + mutant_tolerance(mutant, index, limit)
+    spec own = mutant_tolerance(mutant, index, limit)
+    prove own >= 0.0
+    prove index % 4 == 3 or own <= limit
+    prove index % 4 == 3 or original.tolerances[index] <= limit
+    proof sum_is_bounded(original.tolerances[index], own, limit)
+    prove tolerance >= 0.0
+    prove index % 4 == 3 or tolerance <= limit + limit
     if not (gap <= tolerance and gap.is_finite()) { return false }
   }
 
   true
+}
+
+proof fn sum_is_bounded(a: F64, b: F64, limit: F64) {
+  require a >= 0.0, b >= 0.0
+  claim a + b >= 0.0
+  claim if a <= limit and b <= limit { a + b <= limit + limit }
+
+  prove if a <= limit { a + b <= limit + b }
+  prove if a <= limit and b <= limit { limit + b <= limit + limit }
 }
 
 // Returns how much of a gap in one entry can be put down to the mutant's own rounding.
@@ -82,6 +152,8 @@ pub fn difference(a: Transform, b: Transform) -> F64 {
 }
 
 fn gaps(a: Transform, b: Transform) -> [F64; 12] {
+  claim every index in 0..12 { identical(result[index], gap_at(a, b, index)) }
+
   var found = transform.entries(a)
   for index, entry in transform.entries(b) { found[index] = (found[index] - entry).abs() }
   found
@@ -131,5 +203,20 @@ fn error_scale(entry: F64, floor: F64) -> F64 {
 }
 
 fn largest_entry(matrix: Matrix) -> F64 {
+  claim if every column in [matrix.x, matrix.y, matrix.z] { column.is_finite() } {
+    sizes = [
+      matrix.x.x.abs(),
+      matrix.x.y.abs(),
+      matrix.x.z.abs(),
+      matrix.y.x.abs(),
+      matrix.y.y.abs(),
+      matrix.y.z.abs(),
+      matrix.z.x.abs(),
+      matrix.z.y.abs(),
+      matrix.z.z.abs(),
+    ]
+    (every size in sizes { size <= result }) and (any size in sizes { size == result })
+  }
+
   matrix.x.abs().max(matrix.y.abs()).max(matrix.z.abs()).max_abs_component()
 }

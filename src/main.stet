@@ -53,6 +53,8 @@ fn no_results(message: Str, details: Str = "") -> Failure {
 }
 
 fn load(file: Path) -> Pipeline {
+  claim if succeeds { equivalence.estimate(result).flaw() is none }
+
   source = io.read_text(file) catch e { fail bad_input(e.unquoted()) }
   original = parser.parse(source) catch e { fail bad_input("{file.display()}: {e.message()}") }
   if equivalence.estimate(original).flaw() is some(flaw) {
@@ -96,6 +98,8 @@ fn explain(error: runner.Error, plan: runner.Plan) -> Failure {
 
 // A signal cancels the tests, so that they're stopped and the temporary folder is removed.
 fn test_until_signal(original: Pipeline, plan: runner.Plan) -> List<Finding> {
+  proved require equivalence.estimate(original).flaw() is none
+
   // This never waits, so it wouldn't notice a signal that was being caught.
   all = mutants.generate(original)
   (findings, received) = sockets.until_signal([:int, :term, :hup], 5s, () => {
@@ -114,6 +118,8 @@ fn test_until_signal(original: Pipeline, plan: runner.Plan) -> List<Finding> {
 
 // Returns the exit code.
 fn run(original: Pipeline, plan: runner.Plan) -> u8 {
+  proved require equivalence.estimate(original).flaw() is none
+
   findings = test_until_signal(original, plan)
   print(report.results(findings))
   scoring.exit_code(findings)

@@ -2,20 +2,37 @@
 import ./equivalence { Estimate }
 import ./mutation { Id }
 import ./pipeline { Pipeline }
+import ./transform { Transform }
 
 // This doesn't keep the mutated pipeline, since all of those would take memory in proportion to the
 // square of the number of steps. `mutation.apply` makes it again.
 pub data Mutant { id: Id, changed_line: Text, difference: F64, is_equivalent: Bool }
 
+// Says that a mutant with the original's matrix is equivalent, and that one far from it isn't.
+spec fn is_judged_fairly(mutant: Mutant, original: Transform, mutated: Transform) -> Bool {
+  if mutant.is_equivalent {
+    equivalence.are_near(original, mutated)
+  } else {
+    not equivalence.have_same_matrix(original, mutated)
+  }
+}
+
 pub fn generate(original: Pipeline) -> List<Mutant> {
+  proved require equivalence.estimate(original).flaw() is none
   claim result.map(mutant => mutant.id) == mutation.ids(original)
+  claim every mutant in result {
+    mutated = mutation.apply(original, mutant.id)
+    is_judged_fairly(mutant, transform.evaluate(original), transform.evaluate(mutated))
+  }
 
   reference = equivalence.estimate(original)
   mutation.ids(original).map(id => compare(mutation.apply(original, id), id, reference))
 }
 
 fn compare(mutated: Pipeline, id: Id, reference: Estimate) -> Mutant {
+  proved require reference.flaw() is none
   claim result.id == id
+  claim is_judged_fairly(result, reference.value, transform.evaluate(mutated))
 
   estimate = equivalence.estimate(mutated)
   Mutant {
