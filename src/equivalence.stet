@@ -30,7 +30,7 @@ pub table Flaw | message: Str {
 }
 
 pub fn estimate(pipeline: Pipeline) -> Estimate {
-  claim identical(result.value, transform.evaluate(pipeline))
+  claim identical(result.value, transform.of_pipeline(pipeline))
 
   value = transform.evaluate(pipeline)
   var tolerances = [0.0; 12]

@@ -22,19 +22,36 @@ pub fn generate(original: Pipeline) -> List<Mutant> {
   claim result.map(mutant => mutant.id) == mutation.ids(original)
   claim every mutant in result {
     mutated = mutation.apply(original, mutant.id)
-    is_judged_fairly(mutant, transform.evaluate(original), transform.evaluate(mutated))
+    is_judged_fairly(mutant, transform.of_pipeline(original), transform.of_pipeline(mutated))
+  }
+
+  claim every mutant in result {
+    if mutant.id.operator is :negate_quaternion { mutant.is_equivalent }
   }
 
   reference = equivalence.estimate(original)
-  mutation.ids(original).map(id => compare(mutation.apply(original, id), id, reference))
+  mutation.ids(original).map(id => compare(original, id, reference))
 }
 
-fn compare(mutated: Pipeline, id: Id, reference: Estimate) -> Mutant {
-  proved require reference.flaw() is none
+// `reference` is the original's estimate.
+fn compare(original: Pipeline, id: Id, reference: Estimate) -> Mutant {
+  proved require mutation.has_mutant(original, id), reference.flaw() is none
+  proved require identical(reference.value, transform.of_pipeline(original))
   claim result.id == id
-  claim is_judged_fairly(result, reference.value, transform.evaluate(mutated))
+  claim is_judged_fairly(
+    result,
+    reference.value,
+    transform.of_pipeline(mutation.apply(original, id)),
+  )
+  claim if id.operator is :negate_quaternion { result.is_equivalent }
 
+  mutated = mutation.apply(original, id)
   estimate = equivalence.estimate(mutated)
+  prove if id.operator is :negate_quaternion { identical(estimate.value, reference.value) } by {
+    last = original.steps.size - 1
+    transform.negation_is_ignored(original.steps, mutated.steps, id.position, last)
+  }
+
   Mutant {
     id,
     changed_line: mutated.line(id.position),

@@ -69,7 +69,7 @@ spec fn is_negated_if(is_negated: Bool, was: F64, now: F64) -> Bool {
   identical(now, if is_negated { -was } else { was })
 }
 
-spec fn has_mutant(original: Pipeline, id: Id) -> Bool {
+pub spec fn has_mutant(original: Pipeline, id: Id) -> Bool {
   id.position < original.steps.size and applies(id.operator, original.steps[id.position].action)
 }
 

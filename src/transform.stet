@@ -1,17 +1,65 @@
 // Works out the transform that a pipeline stands for.
+part proofs/transform
+
 import vectors { vec3 }
 import extra/space
-import ./pipeline { Action, Euler, Pipeline, Quaternion, Vector }
+import ./pipeline { Action, Euler, Pipeline, Quaternion, Step, Vector }
 
 pub type Transform = space.Affine<F64>
 pub type Matrix = space.Mat3<F64>
 
-pub fn evaluate(pipeline: Pipeline) -> Transform { evaluate_with(pipeline, (_, exact) => exact) }
+// Returns the same as `evaluate`, in a form that proofs can follow.
+pub spec fn of_pipeline(pipeline: Pipeline) -> Transform {
+  of_step(pipeline.steps, pipeline.steps.size - 1)
+}
+
+// Returns a step's transform. It's the identity for a step that the parser would refuse.
+pub spec fn of_step(steps: [Step], position: Int) -> Transform {
+  decreases position
+
+  step = steps.get(position) else return Transform.identity()
+  match step.action {
+    :compose(first, second) if first < position and second < position => {
+      of_step(steps, second).times(of_step(steps, first))
+    }
+    :quat(quat) => about_origin(Matrix.from_quat(as_used(quat)))
+    else => {
+      is_valid = of_action(step.action, []) returns _
+      if is_valid { of_action(step.action, []) } else { Transform.identity() }
+    }
+  }
+}
+
+// Returns a quaternion after its normalization, if it has one.
+spec fn as_used(quat: Quaternion) -> space.Quat<F64> {
+  (x, y, z, w) = (quat.vector.x, quat.vector.y, quat.vector.z, quat.w)
+  if not quat.is_normalized { return space.Quat { parts: [x, y, z, w] } }
+  largest = max(quat.vector.max_abs_component(), w.abs())
+  scaled = space.Quat { parts: [x / largest, y / largest, z / largest, w / largest] }
+  scaled.normalize() else space.Quat<F64>.identity()
+}
+
+pub fn evaluate(pipeline: Pipeline) -> Transform {
+  claim identical(result, of_pipeline(pipeline))
+
+  evaluate_with(pipeline, (_, exact) => exact)
+}
 
 // `adjust` may change each step's transform before a later step uses it.
 pub fn evaluate_with(pipeline: Pipeline, adjust: fn(Action, Transform) -> Transform) -> Transform {
+  spec is_plain = every action: Action {
+    every exact: Transform { identical(adjust(action, exact), exact) }
+  }
+
+  claim if is_plain { identical(result, of_pipeline(pipeline)) }
+
   var transforms = List<Transform>()
-  for step in pipeline.steps {
+  for position, step in pipeline.steps {
+    invariant transforms.size == position
+    invariant if is_plain {
+      every at in 0..position { identical(transforms[at], of_step(pipeline.steps, at)) }
+    }
+
     transforms.push(adjust(step.action, of_action(step.action, transforms)))
   }
 
@@ -32,6 +80,8 @@ fn of_action(action: Action, earlier: [Transform]) -> Transform {
 fn about_origin(linear: Matrix) -> Transform { Transform { linear, at: Vector.zero() } }
 
 fn quaternion_matrix(quat: Quaternion) -> Matrix {
+  claim identical(result, Matrix.from_quat(as_used(quat)))
+
   written = space.Quat { parts: [quat.vector.x, quat.vector.y, quat.vector.z, quat.w] }
   if not quat.is_normalized { return Matrix.from_quat(written) }
 
