@@ -99,6 +99,7 @@ fn explain(error: runner.Error, plan: runner.Plan) -> Failure {
 // A signal cancels the tests, so that they're stopped and the temporary folder is removed.
 fn test_until_signal(original: Pipeline, plan: runner.Plan) -> List<Finding> {
   proved require equivalence.estimate(original).flaw() is none
+  claim if succeeds { runner.are_findings_of(result, mutants.generate(original)) }
 
   // This never waits, so it wouldn't notice a signal that was being caught.
   all = mutants.generate(original)

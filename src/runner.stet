@@ -28,9 +28,16 @@ const kept_output_bytes = 4000
 // Each run of the test command is known by its mutant's index.
 type Running = Children<Int>
 
+// Says that there's one finding for each mutant, which is reported just as it was generated.
+pub spec fn are_findings_of(findings: [Finding], mutants: [Mutant]) -> Bool {
+  findings.size == mutants.size
+    and every index in 0..mutants.size { identical(findings[index].mutant, mutants[index]) }
+}
+
 pub fn test_mutants(original: Pipeline, mutants: [Mutant], plan: Plan) -> List<Finding> {
   proved require mutants.map(mutant => mutant.id) == mutation.ids(original)
   claim before run_mutants(_, _, _, _, _) { check_original returned _ }
+  claim if succeeds { are_findings_of(result, mutants) }
 
   io.with_temp_folder(folder => {
     var running = Running.new(max_queued_bytes: 0)
@@ -46,7 +53,11 @@ pub fn test_mutants(original: Pipeline, mutants: [Mutant], plan: Plan) -> List<F
 
 // Fails unless the test passes on the original. A test that always failed would kill every mutant.
 fn check_original(edit running: Running, original: Pipeline, plan: Plan, folder: Path) {
+  claim before start(_, _, _, tested, _, _, _) { identical(tested, original) }
   claim if succeeds { outcome_of returned :passed }
+  claim if succeeds {
+    any next_event(_) returned event { event is :exited(_, ended) and ended.status is :exited(0) }
+  }
 
   var output = List<u8>()
   start(edit running, 0, "original", original, plan, folder, output: :pipe)
@@ -77,9 +88,30 @@ fn run_mutants(
     result.map(finding => finding.mutant.id) == mutation.ids(original)
   }
 
+  claim if succeeds { are_findings_of(result, mutants) }
+
+  // The run with a mutant's key gets that mutant, and its exit gives that mutant's outcome.
+  claim before start(_, key, label, tested, _, _, _) {
+    0 <= key < mutants.size
+      and label == mutants[key].id.label()
+      and identical(tested, mutation.apply(original, mutants[key].id))
+  }
+
+  claim if succeeds {
+    every index, finding in result { was_seen(index, finding.outcome) }
+  }
+
+  // A test is only started while fewer than `jobs` have yet to end.
+  claim before start(_, _, _, _, _, _, _) { start.calls.size - exits_seen() < plan.jobs }
+
   var outcomes = Map<Int, Outcome>(), started = 0
   while outcomes.size < mutants.size {
+    invariant start.calls.size == started and outcomes.size <= exits_seen()
+    invariant every index, outcome in outcomes { was_seen(index, outcome) }
+
     while started < mutants.size and started - outcomes.size < plan.jobs {
+      invariant start.calls.size == started and outcomes.size <= exits_seen()
+
       id = mutants[started].id
       start(edit running, started, id.label(), mutation.apply(original, id), plan, folder, :discard)
       started += 1
@@ -93,6 +125,21 @@ fn run_mutants(
   List.filled_by(mutants.size, index => {
     Finding { mutant: mutants[index], outcome: outcomes.get(index) else panic("every test ended") }
   })
+}
+
+spec fn exits_seen() -> Int {
+  next_event.calls.count(call => call.result is some(:exited(_, _)))
+}
+
+// Says that the run with this key was seen to end in this way.
+spec fn was_seen(key: Int, outcome: Outcome) -> Bool {
+  any next_event(_) returned event {
+    event is :exited(ended_key, ended) and ended_key == key and match outcome {
+      :passed => ended.status is :exited(0)
+      :failed => ended.status is :exited(_) | :killed(_) and ended.status is not :exited(0)
+      :timed_out => ended.status is :timed_out
+    }
+  }
 }
 
 // Saves a pipeline in the folder, and starts the test command on it.
