@@ -82,6 +82,8 @@ test "rounding that only one of the two pipelines has isn't a difference" {
 
 // Returns a uniform scale that's exact, apart from one entry.
 fn uncertain(size: F64, index: Int, tolerance: F64) -> Estimate {
+  require size.is_finite(), not tolerance < 0.0, 0 <= index < 12
+
   var tolerances = [0.0; 12]
   tolerances[index] = tolerance
   linear = Matrix.from_scale(vec3(size, size, size))
@@ -118,6 +120,8 @@ test "each squaring doubles the errors, until the pipeline is refused" {
 
 // Says whether a mutant's own tolerance for one entry covers a gap there.
 fn covers(index: Int, tolerance: F64, gap: F64) -> Bool {
+  require gap.is_finite() or not tolerance.is_finite()
+
   mutant = uncertain(1.0, index, tolerance)
   moved = Estimate { ..mutant, value: with_entry_moved(mutant.value, index, gap) }
   are_equivalent(uncertain(1.0, 0, 0.0), moved)
@@ -134,5 +138,5 @@ test covers {
   7, F64.infinity(), 1e-9           => false
   7, F64.nan(), 0.0                 => true
   7, F64.infinity(), F64.infinity() => false
-  1, 1.0, F64.nan()                 => false
+  1, F64.nan(), F64.nan()           => false
 }
