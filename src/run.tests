@@ -1,7 +1,9 @@
 // Tests the run command on a simulated machine, where `fake_test` plays the user's test command.
 import exec
 import io
+import sockets
 import tasks
+import unix
 import server/scenarios { CommandResult, run_command, start_command }
 import ./main as tool
 
@@ -53,6 +55,16 @@ fn fake_test(program: Str) -> u8 {
       _ = tasks.sleep(1s * (id.size % 5 + 1))
       Watcher.end()
       if id.contains("negate-angle") { 1 } else { 0 }
+    }
+    "stubborn" => {
+      // This notes SIGTERM, and carries on until it's killed.
+      if Env.args().any(argument => argument == id) {
+        sockets.receive_signals([:term], signals => {
+          while signals.next() is not none { Watcher.begin("{id} got SIGTERM") }
+        })
+      }
+
+      0
     }
     else => panic("no fake test has this name")
   }
@@ -162,13 +174,46 @@ test "a wrong command line is refused" with scenarios {
 test "a signal ends the run with no report, and leaves no mutant on the disk" with scenarios {
   // The files are the user's own, the tool's copy of it, and one for each mutant that's running.
   (waiting_on, file_count) = each(("original", 2), ("1-transpose", 3))
+  (signal, exit_code) = each((unix.SignalKind.int, 130), (:term, 143), (:hup, 129))
   with_tool(() => {
     process = start_command("run half -- hangs {waiting_on}")
     expect process.wait_for_exit(10s) is none
     expect scenarios.count_files_containing("q = quat") == file_count
-    process.signal(:int)
-    expect process.wait_for_exit(1s) == 130
+    process.signal(signal)
+    expect process.wait_for_exit(1s) == exit_code
     expect process.stdout() == "" and process.stderr() == "transmute: interrupted\n"
     expect scenarios.count_files_containing("q = quat") == 1
+  })
+}
+
+test "an interrupted test gets SIGTERM, and a second to act on it" with scenarios {
+  waiting_on = each("original", "1-transpose")
+  with_tool(() => {
+    process = start_command("run half -- stubborn {waiting_on}")
+    expect process.wait_for_exit(10s) is none
+    process.signal(:int)
+    expect process.wait_for_exit(900ms) is none
+    expect Watcher.ids == ["{waiting_on} got SIGTERM"]
+    expect process.wait_for_exit(200ms) == 130
+  })
+}
+
+test "a test gets SIGTERM after 60s by default, and SIGKILL a second later" with scenarios {
+  with_tool(() => {
+    process = start_command("run half -- stubborn 1-drop-normalization")
+    expect process.wait_for_exit(59.9s) is none and Watcher.ids.is_empty()
+    expect process.wait_for_exit(1s) is none
+    expect Watcher.ids == ["1-drop-normalization got SIGTERM"]
+    expect process.wait_for_exit(200ms) == 1
+    expect process.stdout().contains("1-drop-normalization  timed out")
+  })
+}
+
+test "there's no report if the mutants can't be saved" with scenarios {
+  with_tool(() => {
+    scenarios.set_disk_fault(:full)
+    result = run_command("run half -- pass")
+    expect result.exit_code == 3 and result.stdout == ""
+    expect result.stderr.starts_with("transmute: can't keep the mutants in a temporary folder: ")
   })
 }

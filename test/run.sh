@@ -54,6 +54,18 @@ expect_text out 'equivalent mutants: 1-negate-quaternion'
 expect_exit 3 "$PROGRAM" run turn.pipeline -- ./no-such-test
 expect_text err "can't run './no-such-test': no such file or folder"
 
+# A test has no input, and what it prints stays out of the report.
+expect_exit 1 "$PROGRAM" run turn.pipeline -- \
+  sh -c 'echo noise; echo noise >&2; ! read -r line' < turn.pipeline
+expect_text out '3 mutants: 0 killed, 2 survived, 1 equivalent, 0 timed out'
+if grep noise out err; then exit 1; fi
+
+# A report that can't be written isn't a pass.
+if [ -c /dev/full ]; then
+  expect_exit 3 sh -c '"$PROGRAM" run turn.pipeline -- cmp turn.pipeline {} > /dev/full'
+  expect_text err 'the output is incomplete'
+fi
+
 # A crash is a kill. A test that hangs is stopped, even if it ignores SIGTERM, and so is whatever
 # any test leaves behind.
 expect_exit 1 "$PROGRAM" run turn.pipeline --timeout 3s -- sh -c '
@@ -67,12 +79,43 @@ expect_exit 1 "$PROGRAM" run turn.pipeline --timeout 3s -- sh -c '
 expect_text out '3 mutants: 1 killed, 0 survived, 1 equivalent, 1 timed out'
 expect_nothing_left
 
+# Starts the tool in the background, and returns once $1 tests of mutants hang, or 30 s have passed.
+# Each leaves the id of a process of its own in the file pids.
+start_hanging() {
+  count=$1
+  shift
+  : > pids
+  "$@" -- sh -c '[ "$MUTANT_ID" = original ] || { sleep 100 & echo $! >> pids; wait; }' > out 2> err &
+  tool=$!
+  for _ in $(seq 300); do
+    [ "$(wc -l < pids)" -lt "$count" ] || break
+    sleep 0.1
+  done
+}
+
+# Stops the tool with the signal $1, and checks its exit code, $2, and how many tests it started, $3.
+expect_stopped() {
+  kill "-$1" "$tool"
+  expect_exit "$2" wait "$tool"
+  [ "$(wc -l < pids)" -eq "$3" ] || { echo "expected $3 tests, but got $(wc -l < pids)"; exit 1; }
+}
+
 # SIGTERM ends the tool and its tests.
-: > pids
-"$PROGRAM" run turn.pipeline --jobs 3 -- \
-  sh -c '[ "$MUTANT_ID" = original ] || { sleep 100 & echo $! >> pids; wait; }' > out 2> err &
-tool=$!
-while [ "$(wc -l < pids)" -lt 3 ]; do kill -0 "$tool"; sleep 0.1; done
-kill -TERM "$tool"
-expect_exit 143 wait "$tool"
+start_hanging 3 "$PROGRAM" run turn.pipeline --jobs 3
+expect_stopped TERM 143 3
+expect_nothing_left
+
+# With no --jobs, one test runs for each core.
+echo 'turn = euler zyx 10 20 30' > five.pipeline
+for cores in 2 4; do
+  start_hanging "$cores" env STET_CORES="$cores" "$PROGRAM" run five.pipeline
+  sleep 0.5  # One test too many would start in this time.
+  expect_stopped TERM 143 "$cores"
+  expect_nothing_left
+done
+
+# Even SIGKILL leaves no test running, though the tool can't remove its files.
+start_hanging 3 "$PROGRAM" run turn.pipeline --jobs 3
+expect_stopped KILL 137 3
+rm -r temp/*
 expect_nothing_left
