@@ -15,6 +15,12 @@ pub fn moved(pipeline: Pipeline, point: Vector) -> Vector {
   moved_by_step(pipeline, pipeline.steps.size - 1, point)
 }
 
+// This only suits samples, whose numbers are so simple that a real change dwarfs any rounding
+// error.
+pub fn moves_alike(a: Pipeline, b: Pipeline) -> Bool {
+  corners.all(corner => (moved(a, corner) - moved(b, corner)).length() < 1e-7)
+}
+
 fn moved_by_step(pipeline: Pipeline, position: Int, point: Vector) -> Vector {
   match pipeline.steps[position].action {
     :scale(factors) => point.times(factors)

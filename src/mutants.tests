@@ -126,15 +126,9 @@ test "errors don't pile up along a long chain until they hide a change" {
     == ["1-transpose", "1-drop-normalization", "2-transpose", "2-drop-normalization"]
 }
 
-// A sample's numbers are simple, so a real change is far larger than any rounding error.
 test "a mutant is equivalent just when it moves points as the original does" (sample: Sample) {
   original = parser.parse(sample.source())
   for mutant in generate(original) {
-    mutated = mutation.apply(original, mutant.id)
-    moves_alike = model.corners.all(corner => {
-      (model.moved(mutated, corner) - model.moved(original, corner)).length() < 1e-7
-    })
-
-    expect mutant.is_equivalent == moves_alike
+    expect mutant.is_equivalent == model.moves_alike(original, mutation.apply(original, mutant.id))
   }
 }

@@ -15,6 +15,14 @@ test "each number keeps all of its digits" (number: F64) {
   expect parse("a = scale {number} 0 0").steps[0].action == :scale(vec3(number, 0.0, 0.0))
 }
 
+// MUTANT_FILE is written this way, so a lost digit could get a mutant killed for the wrong reason.
+test "each number is written back with all of its digits" (number: F64) {
+  if not number.is_finite() { return }
+  action = each("scale N N N", "translate N N N", "quat 1 N N N", "euler zyx N N N")
+  source = "a = {action.replace("N", "{number}")}\n"
+  expect reread(source) == source
+}
+
 test "a pipeline is written back as it was read" (sample: Sample) {
   expect reread(sample.source()) == sample.source()
 }

@@ -6,6 +6,10 @@ import tasks
 import unix
 import server/scenarios { CommandResult, run_command, start_command }
 import ./main as tool
+import ./model
+import ./mutation
+import ./parser
+import ./samples { Sample }
 
 // What the fake tests have done, which they all share.
 port Watcher {
@@ -55,6 +59,13 @@ fn fake_test(program: Str) -> u8 {
       _ = tasks.sleep(1s * (id.size % 5 + 1))
       Watcher.end()
       if id.contains("negate-angle") { 1 } else { 0 }
+    }
+    "told" => {
+      // The arguments are an id and what to do on it, for each mutant.
+      words = Env.args().map(argument => "{argument}")
+      at = words.find(id) else return 0
+      _ = tasks.sleep(if words[at + 1] == "hangs" { 1h } else { 100ms * (at % 7) })
+      if words[at + 1] == "rejects" { 1 } else { 0 }
     }
     "stubborn" => {
       // This notes SIGTERM, and carries on until it's killed.
@@ -128,6 +139,49 @@ test "tests run several at once, up to --jobs, and each keeps its own verdict" w
       == ["3-negate-angle-1"]
     expect summary(result)
       == "11 mutants: 1 killed, 6 survived, 4 equivalent, 0 timed out; score: 1/7 (14.2%)"
+  })
+}
+
+table Behavior | verdict: Str {
+  passes       | "survived"
+  rejects      | "killed"
+  hangs        | "timed out"
+}
+
+type FewJobs = Int where 1 <= it <= 5
+
+test "a whole run agrees with the plain model" (
+  sample: Sample,
+  behaviors: [Behavior; 5],
+  jobs: FewJobs,
+) with scenarios {
+  original = parser.parse(sample.source())
+  var arguments = "", labels = List<Text>(), verdicts = List<Text>()
+  for index, id in mutation.ids(original) {
+    behavior = behaviors[index % 5]
+    arguments.add(" {id.label()} {behavior.name}")
+    labels.push(id.label())
+    is_same = model.moves_alike(original, mutation.apply(original, id))
+    verdicts.push(if is_same { "equivalent" } else { behavior.verdict })
+  }
+
+  killed = verdicts.count(verdict => verdict == "killed")
+  out_of = verdicts.count(verdict => verdict != "equivalent")
+  counts = ["killed", "survived", "equivalent", "timed out"].map(
+    name => "{verdicts.count(verdict => verdict == name)} {name}"
+  )
+  with_tool(() => {
+    scenarios.write_file("sample", sample.source())
+    result = run_command("run sample -j {jobs} -t 2s -- told{arguments}")
+    lines = result.stdout.lines()
+    for index, label in labels {
+      expect lines[index + 1].strip_prefix("{label} ") is some(rest)
+        and rest.trim_start().starts_with(verdicts[index])
+    }
+
+    expect summary(result).contains(": {counts.join(", ")}; ")
+    if out_of > 0 { expect summary(result).contains("score: {killed}/{out_of} ") }
+    expect result.exit_code == if killed == out_of { 0 } else { 1 }
   })
 }
 

@@ -36,3 +36,9 @@ test "points move as they do in the plain model" (sample: Sample) {
     expect error <= 1e-11 * (1.0 + expected.length())
   }
 }
+
+test "the printed matrix keeps every digit" (sample: Sample) {
+  found = evaluate(parser.parse(sample.source()))
+  printed = matrix_text(found).words().map(word => word.to_float() else F64.nan())
+  expect printed[..12] == entries(found)[..]
+}
