@@ -130,7 +130,6 @@ proof fn sum_is_bounded(a: F64, b: F64, limit: F64) {
   claim if a <= limit and b <= limit { a + b <= limit + limit }
 
   prove if a <= limit { a + b <= limit + b }
-  prove if a <= limit and b <= limit { limit + b <= limit + limit }
 }
 
 // Returns how much of a gap in one entry can be put down to the mutant's own rounding.

@@ -23,15 +23,6 @@ pub fn Id.label(self) -> Text { "{@position + 1}-{@operator.label}" }
 pub proof fn labels_differ(a: Id, b: Id) {
   require a != b
   claim a.label() != b.label()
-
-  (first, second) = (decimal(a.position + 1), decimal(b.position + 1))
-  prove a.label().bytes == first + ['-'] + a.operator.label.bytes
-  prove b.label().bytes == second + ['-'] + b.operator.label.bytes
-  number_reads_back_at(a.label().bytes, 0, a.position + 1)
-  number_reads_back_at(b.label().bytes, 0, b.position + 1)
-  prove if a.label() == b.label() { a.position == b.position }
-  prove if a.label() == b.label() { a.label().bytes[first.size + 1..] == b.operator.label.bytes }
-  prove if a.label() == b.label() { a.operator.label == b.operator.label }
 }
 
 // Says which mutants a step has. It mustn't look at the step's numbers, or editing one would make

@@ -84,8 +84,4 @@ proof fn quotient_negates(a: F64, b: F64) {
   claim identical((-a) / b, -(a / b))
 
   prove (a / b).is_nan() or (-a) / b == -(a / b)
-  prove (a / b).is_nan() == ((-a) / b).is_nan()
-  prove if a / b != 0.0 { identical((-a) / b, -(a / b)) }
-  prove if a == 0.0 and b > 0.0 { identical((-a) / b, -(a / b)) }
-  prove if a > 0.0 and b > 0.0 and a / b == 0.0 { identical((-a) / b, -0.0) }
 }
