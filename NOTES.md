@@ -7,10 +7,12 @@
   equivalent whatever it does, and the report names those that it didn't pass on.
 - **How equal is "equals"?** Floating point makes exact equality useless, so transforms are equal if
   an error in the 12th digit of each step could explain their difference. Dropping the normalization
-  of `0 0 0.7071 0.7071` is therefore a real change, though a small one.
+  of `0 0 0.7071 0.7071` is therefore a real change, though a small one. But after a move of 1e12 there
+  and back, a change of under 1 in the translation may count as equal.
 - **What if a mutant is lost in rounding, and the original isn't?** Rules 1 and 2 then can't both be
   kept for sure. Its own errors may explain no more than would get a pipeline refused (see below).
-  Past that it counts as a real change, since a test can see the difference in its matrix.
+  Past that it counts as a real change, since a test can see the difference in its matrix. As in a
+  refusal, that limit isn't applied to the translation.
 - **What does a quaternion do without its normalization?** Libraries differ. Here it goes through
   the usual matrix formula, with `1 - 2(y² + z²)` on the diagonal, as in glam, Eigen and three.js.
 
@@ -41,4 +43,6 @@
   it doesn't pass on the original.
 - A test that times out or is interrupted gets SIGTERM, and SIGKILL a second later. Processes that a
   test leaves behind are killed when it ends.
+- SIGINT, SIGTERM and SIGHUP interrupt a run, and its temporary files are removed. Any other signal
+  that ends the tool, such as SIGQUIT or SIGKILL, ends the tests too but leaves those files.
 - If any test can't be started, or the tool is interrupted, there's no report.
