@@ -149,6 +149,7 @@ fn main() -> u8 {
   // A run that broke off can't be taken for a pass, or for a weak test.
   claim execute never failed or result == 2 or result == 3
   claim every execute(_) returned code { result == code }
+  claim cli.read<Command> failed _ or execute called
 
   command = cli.read<Command>("transmute") catch e { return cli.report(e) }
   execute(command) catch failure {

@@ -37,6 +37,8 @@ pub spec fn are_findings_of(findings: [Finding], mutants: [Mutant]) -> Bool {
 pub fn test_mutants(original: Pipeline, mutants: [Mutant], plan: Plan) -> List<Finding> {
   proved require mutants.map(mutant => mutant.id) == mutation.ids(original)
   claim before run_mutants(_, _, _, _, _) { check_original returned _ }
+  claim before check_original(_, tested, _, _) { identical(tested, original) }
+  claim before run_mutants(_, mutated, _, _, _) { identical(mutated, original) }
   claim if succeeds { are_findings_of(result, mutants) }
 
   io.with_temp_folder(folder => {
