@@ -1,4 +1,5 @@
 // Tests the runner on a machine where starting a test takes time, as it does on a real one.
+import clock
 import exec { FakeExec, FakeStreams, Mains, Script, Scripts }
 import sim
 import system { Disks, FakeDisk }
@@ -51,9 +52,10 @@ SlowSaves is Disk {
 
 with Fs, Disk, Disks, FileInfo, FileControl = FakeDisk.new(), Process = unix.FakeProcess.new()
 with Exec, Scripts, Mains = FakeExec.new(), Net = FakeStreams.new()
+with Env = system.FakeEnv.new(), Random = clock.FakeRandom.new()
 
 // Returns the outcomes of five mutants, whose tests follow `scripts` and have a timeout of 1s.
-fn outcomes_of(scripts: [Script; 5], jobs: Jobs, start_takes: Duration) -> List<Outcome> {
+fn outcomes_of(scripts: [Script], jobs: Jobs, start_takes: Duration) -> List<Outcome> {
   sim.set_max_delay(0ms)
   Exec.register_once("check", Script {})  // This is the run on the original.
   for script in scripts { Exec.register_once("check", script) }
@@ -67,4 +69,30 @@ fn outcomes_of(scripts: [Script; 5], jobs: Jobs, start_takes: Duration) -> List<
 test "a test times out even while others are being started" {
   late = Script { code: 1, steps: [:sleep(1.7s)] }
   expect outcomes_of([late; 5], 5, 500ms) == List.filled(5, Outcome.timed_out)
+}
+
+type Tenths = Int where 0 <= it <= 30
+type StartTenths = Int where 0 <= it <= 5
+type FewJobs = Int where 1 <= it <= 6
+
+// The runner can't look at a test in the middle of a start, so one that ends that soon after its
+// timeout may go either way.
+test "an outcome depends on the test's own time and exit code, whatever else is running" (
+  runs: [(Tenths, Bool); 5],
+  jobs: FewJobs,
+  start_tenths: StartTenths,
+) {
+  scripts = runs.map(((tenths, passes)) => {
+    Script { code: if passes { 0 } else { 1 }, steps: [:sleep(100ms * tenths + 50ms)] }
+  })
+
+  for index, outcome in outcomes_of(scripts, jobs, 100ms * start_tenths) {
+    (tenths, passes) = runs[index]
+    if outcome == :timed_out {
+      expect tenths >= 10
+    } else {
+      expect tenths < 10 + start_tenths
+      expect (outcome == :passed) == passes
+    }
+  }
 }
