@@ -58,13 +58,16 @@ fn check_original(edit running: Running, original: Pipeline, plan: Plan, folder:
   claim before start(_, _, _, tested, _, _, _) { identical(tested, original) }
   claim if succeeds { outcome_of returned :passed }
   claim if succeeds {
-    any next_event(_) returned event { event is :exited(_, ended) and ended.status is :exited(0) }
+    any next_event(_, _) returned event {
+      event is some(:exited(_, ended)) and ended.status is :exited(0)
+    }
   }
 
   var output = List<u8>()
   start(edit running, 0, "original", original, plan, folder, output: :pipe)
   loop {
-    match next_event(edit running) {
+    event = next_event(edit running, forever) else continue
+    match event {
       :output(_, bytes) => output = (output + bytes).last_items(kept_output_bytes)
       :exited(_, ended) => match outcome_of(ended.status) {
         :passed => return
@@ -111,17 +114,21 @@ fn run_mutants(
     invariant start.calls.size == started and outcomes.size <= exits_seen()
     invariant every index, outcome in outcomes { was_seen(index, outcome) }
 
-    while started < mutants.size and started - outcomes.size < plan.jobs {
-      invariant start.calls.size == started and outcomes.size <= exits_seen()
-
-      id = mutants[started].id
-      start(edit running, started, id.label(), mutation.apply(original, id), plan, folder, :discard)
-      started += 1
+    // Timeouts are only enforced in `next_event`, so it's called before every start.
+    can_start = started < mutants.size and started - outcomes.size < plan.jobs
+    match next_event(edit running, if can_start { 0s } else { forever }) {
+      some(:exited(index, ended)) => {
+        outcomes[index] = outcome_of(ended.status)
+        io.remove(file_of(mutants[index].id.label(), folder), durable: false)
+      }
+      none if can_start => {
+        id = mutants[started].id
+        mutated = mutation.apply(original, id)
+        start(edit running, started, id.label(), mutated, plan, folder, :discard)
+        started += 1
+      }
+      else => {}
     }
-
-    :exited(index, ended) = next_event(edit running) else continue
-    outcomes[index] = outcome_of(ended.status)
-    io.remove(file_of(mutants[index].id.label(), folder), durable: false)
   }
 
   List.filled_by(mutants.size, index => {
@@ -130,13 +137,13 @@ fn run_mutants(
 }
 
 spec fn exits_seen() -> Int {
-  next_event.calls.count(call => call.result is some(:exited(_, _)))
+  next_event.calls.count(call => call.result is some(some(:exited(_, _))))
 }
 
 // Says that the run with this key was seen to end in this way.
 spec fn was_seen(key: Int, outcome: Outcome) -> Bool {
-  any next_event(_) returned event {
-    event is :exited(ended_key, ended) and ended_key == key and match outcome {
+  any next_event(_, _) returned event {
+    event is some(:exited(ended_key, ended)) and ended_key == key and match outcome {
       :passed => ended.status is :exited(0)
       :failed => ended.status is :exited(_) | :killed(_) and ended.status is not :exited(0)
       :timed_out => ended.status is :timed_out
@@ -180,12 +187,12 @@ fn start(
 
 fn file_of(label: Str, folder: Path) -> Path { "{folder}/{label}.pipeline" }
 
-fn next_event(edit running: Running) -> children.Event<Int> {
-  loop {
-    if tasks.is_canceled() { fail Error.interrupted }
-    if running.next() is some(event) { return event }
-    running.wait()
-  }
+// Stops the tests whose time is up, even if `patience` is 0s. Returns none if there's no event by
+// the end of that time.
+fn next_event(edit running: Running, patience: Duration) -> children.Event<Int>? {
+  tasks.limit_waits(patience, () => running.wait())
+  if tasks.is_canceled() { fail Error.interrupted }
+  running.next()
 }
 
 // Fails if the status says nothing about the pipeline, so that it can't be taken for a kill.
