@@ -10,6 +10,11 @@ fn changing(source: Str) -> List<Text> {
   generate(parser.parse(source)).filter(m => not m.is_equivalent).map(m => m.id.label())
 }
 
+fn verdict_on(label: Str, source: Str) -> Text {
+  if equivalence.estimate(parser.parse(source)).flaw() is not none { return "refused" }
+  if changing(source).has(label) { "changed" } else { "equivalent" }
+}
+
 fn commute(first: Str, second: Str) -> Bool {
   equivalents("a = {first}\nb = {second}\nc = compose a b").has("3-swap-order")
 }
@@ -95,6 +100,29 @@ test "rounding in a long move that cancels out isn't a difference" {
   expect equivalents(source) == [
     "1-negate-quaternion", "2-negate-quaternion", "3-swap-order", "6-swap-order", "7-swap-order",
   ]
+}
+
+// Returns what's said of moving an arm after it's doubled and not before, which changes the
+// translation by the arm's length. It's then moved a long way there and back.
+fn verdict_after_trip(arm: Str, distance: Str) -> Text {
+  verdict_on(
+    "3-swap-order",
+    """
+      arm = translate {arm} 0 0
+      double = scale 2 2 2
+      model = compose arm double
+      out = translate {distance} 0 0
+      back = translate -{distance} 0 0
+      moved = compose model out
+      all = compose moved back
+      """,
+  )
+}
+
+test verdict_after_trip {
+  "0.005", "1e10" => "changed"
+  "0.1", "1.5e11" => "refused"
+  "100", "1e15"   => "refused"
 }
 
 test "rotations about one axis commute, at any scale" (
