@@ -70,6 +70,12 @@ pub fn Estimate.flaw(self) -> Flaw? {
 // Returns 0.001, or 0.1% of the largest entry of the 3 by 3 part if that's more.
 spec fn thousandth_of(value: Transform) -> F64 { 0.001 * max(largest_entry(value.linear), 1.0) }
 
+// An entry of the translation is also measured against the translation's largest.
+spec fn thousandth_for(value: Transform, index: Int) -> F64 {
+  if index % 4 != 3 { return thousandth_of(value) }
+  max(thousandth_of(value), 0.001 * max(max(value.at.x.abs(), value.at.y.abs()), value.at.z.abs()))
+}
+
 // Returns the tolerance past which an entry of the 3 by 3 part is lost in rounding. The translation
 // has no such limit, since it may well be 0 after a long move there and back.
 fn Estimate.tolerance_limit(self) -> F64 { 1e-3 * max(largest_entry(@value.linear), 1.0) }
@@ -80,11 +86,12 @@ pub spec fn have_same_matrix(a: Transform, b: Transform) -> Bool {
   every index in 0..12 { transform.entries(a)[index] == transform.entries(b)[index] }
 }
 
-// Says that the mutant didn't overflow, and that its 3 by 3 part is within 0.2% of the original's.
+// Says that the mutant didn't overflow, and that each of its entries is within 0.2% of the
+// original.
 pub spec fn are_near(original: Transform, mutant: Transform) -> Bool {
   every index in 0..12 {
     gap = gap_at(original, mutant, index)
-    gap.is_finite() and (index % 4 == 3 or gap <= thousandth_of(original) + thousandth_of(original))
+    gap.is_finite() and gap <= thousandth_for(original, index) + thousandth_for(original, index)
   }
 }
 
