@@ -7,12 +7,10 @@
   equivalent whatever it does, and the report names those that it didn't pass on.
 - **How equal is "equals"?** Floating point makes exact equality useless, so transforms are equal if
   an error in the 12th digit of each step could explain their difference. Dropping the normalization
-  of `0 0 0.7071 0.7071` is therefore a real change, though a small one. But after a move of 1e12 there
-  and back, a change of under 1 in the translation may count as equal.
+  of `0 0 0.7071 0.7071` is therefore a real change, though a small one.
 - **What if a mutant is lost in rounding, and the original isn't?** Rules 1 and 2 then can't both be
-  kept for sure. Its own errors may explain no more than would get a pipeline refused (see below).
-  Past that it counts as a real change, since a test can see the difference in its matrix. As in a
-  refusal, that limit isn't applied to the translation.
+  kept for sure. Its own errors may explain no more than the limit on rounding (see below).
+  Past that it counts as a real change, since a test can see the difference in its matrix.
 - **What does a quaternion do without its normalization?** Libraries differ. Here it goes through
   the usual matrix formula, with `1 - 2(y² + z²)` on the diagonal, as in glam, Eigen and three.js.
 
@@ -33,8 +31,11 @@
   equivalent.
 - Operators don't look at a step's numbers. Negating an angle of 0 still makes a mutant, which is
   equivalent.
-- A pipeline is refused if its transform overflows, or if errors in the 12th digit of its steps
-  could move an entry of its 3 by 3 part by over 0.001 (or 0.1% of the largest entry, if that's more).
+- The limit on rounding is 0.001, or 0.1% of the original's largest entry if that's more. For an entry
+  of the 3 by 3 part, only that part's entries count. The original's errors and the mutant's may each
+  explain a change of up to that limit.
+- A pipeline is refused if its transform overflows, or if errors in the 12th digit of its steps could
+  move an entry of its 3 by 3 part past the limit. For the translation, it's the 14th digit.
 - A mutant whose matrix overflows isn't equivalent. It's tested with `Infinity` or `NaN` in
   `MUTANT_MATRIX`.
 - A quaternion of four zeros is refused, with or without `normalize`.

@@ -53,32 +53,48 @@ pub fn estimate(pipeline: Pipeline) -> Estimate {
 
 pub fn Estimate.flaw(self) -> Flaw? {
   claim (result is none) == every index in 0..12 {
-    @tolerances[index].is_finite()
-      and not (index % 4 != 3 and @tolerances[index] > thousandth_of(@value))
+    @tolerances[index].is_finite() and not @tolerances[index] > most_accepted(@value, index)
   }
 
   if not @tolerances.all(tolerance => tolerance.is_finite()) { return :overflows }
 
-  limit = @tolerance_limit()
   for index, tolerance in @tolerances {
-    if not is_translation(index) and tolerance > limit { return :unstable }
+    invariant every at in 0..index { not @tolerances[at] > most_accepted(@value, at) }
+
+    // The translation may well be 0 after a long move there and back, so it's given some of
+    // `step_error`'s margin. Its real rounding errors are then still well under the limit.
+    slack = if is_translation(index) { 100.0 } else { 1.0 }
+    if tolerance > @tolerance_limit(index) * slack { return :unstable }
   }
 
   none
 }
 
-// Returns 0.001, or 0.1% of the largest entry of the 3 by 3 part if that's more.
-spec fn thousandth_of(value: Transform) -> F64 { 0.001 * max(largest_entry(value.linear), 1.0) }
-
-// An entry of the translation is also measured against the translation's largest.
-spec fn thousandth_for(value: Transform, index: Int) -> F64 {
-  if index % 4 != 3 { return thousandth_of(value) }
-  max(thousandth_of(value), 0.001 * max(max(value.at.x.abs(), value.at.y.abs()), value.at.z.abs()))
+spec fn most_accepted(value: Transform, index: Int) -> F64 {
+  thousandth_for(value, index) * if index % 4 == 3 { 100.0 } else { 1.0 }
 }
 
-// Returns the tolerance past which an entry of the 3 by 3 part is lost in rounding. The translation
-// has no such limit, since it may well be 0 after a long move there and back.
-fn Estimate.tolerance_limit(self) -> F64 { 1e-3 * max(largest_entry(@value.linear), 1.0) }
+// Returns 0.001, or 0.1% of the largest entry if that's more. A long translation doesn't count
+// toward the size of the 3 by 3 part.
+spec fn thousandth_for(value: Transform, index: Int) -> F64 {
+  moved = if index % 4 == 3 {
+    max(max(value.at.x.abs(), value.at.y.abs()), value.at.z.abs())
+  } else {
+    0.0
+  }
+
+  0.001 * max(max(largest_entry(value.linear), moved), 1.0)
+}
+
+// Returns the most that one pipeline's rounding may explain of a gap in an entry.
+fn Estimate.tolerance_limit(self, index: Int) -> F64 {
+  require 0 <= index < 12
+  claim identical(result, thousandth_for(@value, index))
+  claim if every at in 0..12 { transform.entries(@value)[at].is_finite() } { result >= 0.0 }
+
+  moved = if is_translation(index) { @value.at.max_abs_component() } else { 0.0 }
+  1e-3 * max(max(largest_entry(@value.linear), moved), 1.0)
+}
 
 fn is_translation(index: Int) -> Bool { index % 4 == 3 }
 
@@ -86,13 +102,16 @@ pub spec fn have_same_matrix(a: Transform, b: Transform) -> Bool {
   every index in 0..12 { transform.entries(a)[index] == transform.entries(b)[index] }
 }
 
-// Says that the mutant didn't overflow, and that each of its entries is within 0.2% of the
-// original.
+// Says that the mutant didn't overflow, and that no entry of it is over 0.2% from the original's.
 pub spec fn are_near(original: Transform, mutant: Transform) -> Bool {
-  every index in 0..12 {
-    gap = gap_at(original, mutant, index)
-    gap.is_finite() and gap <= thousandth_for(original, index) + thousandth_for(original, index)
-  }
+  every index in 0..12 { is_near_at(original, mutant, index) }
+}
+
+spec fn is_near_at(original: Transform, mutant: Transform, index: Int) -> Bool {
+  require 0 <= index < 12
+
+  gap = gap_at(original, mutant, index)
+  gap.is_finite() and gap <= thousandth_for(original, index) + thousandth_for(original, index)
 }
 
 spec fn gap_at(a: Transform, b: Transform, index: Int) -> F64 {
@@ -106,26 +125,19 @@ pub fn are_equivalent(original: Estimate, mutant: Estimate) -> Bool {
   claim if have_same_matrix(original.value, mutant.value) { result }
   claim if result { are_near(original.value, mutant.value) }
 
-  limit = original.tolerance_limit()
-  prove limit >= 0.0
+  prove every at in 0..12 { transform.entries(original.value)[at].is_finite() }
   for index, gap in gaps(original.value, mutant.value) {
-    invariant every at in 0..index {
-      gap_at(original.value, mutant.value, at).is_finite()
-        and (at % 4 == 3 or gap_at(original.value, mutant.value, at) <= limit + limit)
-    }
+    invariant every at in 0..index { is_near_at(original.value, mutant.value, at) }
 
-    prove original.tolerances[index] >= 0.0
-    prove transform.entries(original.value)[index].is_finite()
+    limit = original.tolerance_limit(index)
+    prove limit >= 0.0
     prove if have_same_matrix(original.value, mutant.value) { gap == 0.0 }
-    tolerance = original.tolerances[index] + mutant_tolerance(mutant, index, limit)
-    spec own = mutant_tolerance(mutant, index, limit)
-    prove own >= 0.0
-    prove index % 4 == 3 or own <= limit
-    prove index % 4 == 3 or original.tolerances[index] <= limit
-    proof sum_is_bounded(original.tolerances[index], own, limit)
-    prove tolerance >= 0.0
-    prove index % 4 == 3 or tolerance <= limit + limit
+    (first, second) = (original.rounding(index, limit), mutant.rounding(index, limit))
+    proof sum_is_bounded(first, second, limit)
+    tolerance = first + second
     if not (gap <= tolerance and gap.is_finite()) { return false }
+    prove gap <= limit + limit
+    prove is_near_at(original.value, mutant.value, index)
   }
 
   true
@@ -139,15 +151,18 @@ proof fn sum_is_bounded(a: F64, b: F64, limit: F64) {
   prove if a <= limit { a + b <= limit + b }
 }
 
-// Returns how much of a gap in one entry can be put down to the mutant's own rounding.
-fn mutant_tolerance(mutant: Estimate, index: Int, limit: F64) -> F64 {
-  tolerance = mutant.tolerances[index]
+// Returns how much of a gap in one entry can be put down to this pipeline's rounding.
+fn Estimate.rounding(self, index: Int, limit: F64) -> F64 {
+  require 0 <= index < 12
+  claim if limit >= 0.0 { 0.0 <= result <= limit }
+
+  tolerance = @tolerances[index]
 
   // A trial that overflowed says nothing about rounding.
   if not tolerance.is_finite() { return 0.0 }
 
-  // With no limit, a mutant that's lost in rounding would match any original.
-  if is_translation(index) { tolerance } else { min(tolerance, limit) }
+  // With no limit, an entry that's lost in rounding would match any other.
+  min(tolerance, limit)
 }
 
 // Returns the largest change in any entry of the matrix. It isn't finite if one overflowed.

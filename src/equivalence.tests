@@ -94,7 +94,8 @@ fn flaw_of(size: F64, index: Int, tolerance: F64) -> Flaw? {
   uncertain(size, index, tolerance).flaw()
 }
 
-// The limit is 0.001, or 0.1% of the largest entry if that's more. Entry 3 is in the translation.
+// The limit is 0.001, or 0.1% of the largest entry if that's more. Entry 3 is in the translation,
+// where errors in the 14th digit are what count, so its tolerance may be 100 times that.
 test flaw_of {
   1.0, 0, 0.00099        => none
   1.0, 0, 0.00101        => :unstable
@@ -102,7 +103,10 @@ test flaw_of {
   1e-9, 10, 0.00101      => :unstable
   -500.0, 6, 0.499       => none
   -500.0, 6, 0.501       => :unstable
-  1.0, 3, 1e300          => none
+  1.0, 3, 0.099          => none
+  1.0, 3, 0.101          => :unstable
+  -500.0, 3, 49.9        => none
+  -500.0, 3, 50.1        => :unstable
   1.0, 3, F64.infinity() => :overflows
   1.0, 0, F64.nan()      => :overflows
 }
@@ -132,8 +136,10 @@ test covers {
   1, 1e-6, 1.01e-6                  => false
   1, 100.0, 0.00099                 => true
   1, 100.0, 0.00101                 => false
-  7, 100.0, 99.0                    => true
-  7, 100.0, 101.0                   => false
+  7, 1e-6, 0.99e-6                  => true
+  7, 1e-6, 1.01e-6                  => false
+  7, 100.0, 0.00099                 => true
+  7, 100.0, 0.00101                 => false
   7, F64.infinity(), 0.0            => true
   7, F64.infinity(), 1e-9           => false
   7, F64.nan(), 0.0                 => true
