@@ -102,27 +102,53 @@ test "rounding in a long move that cancels out isn't a difference" {
   ]
 }
 
-// Returns what's said of moving an arm after it's doubled and not before, which changes the
-// translation by the arm's length. It's then moved a long way there and back.
-fn verdict_after_trip(arm: Str, distance: Str) -> Text {
-  verdict_on(
-    "3-swap-order",
+// Doubles an arm, and moves it a long way there and back. 3-swap-order changes the translation by
+// the arm's length.
+fn trip(arm: Str, distance: Str) -> Text {
+  """
+    arm = translate {arm} 0 0
+    double = scale 2 2 2
+    model = compose arm double
+    out = translate {distance} 0 0
+    back = translate -{distance} 0 0
+    moved = compose model out
+    all = compose moved back
     """
-      arm = translate {arm} 0 0
-      double = scale 2 2 2
-      model = compose arm double
-      out = translate {distance} 0 0
-      back = translate -{distance} 0 0
-      moved = compose model out
-      all = compose moved back
-      """,
-  )
+}
+
+fn verdict_after_trip(arm: Str, distance: Str) -> Text {
+  verdict_on("3-swap-order", trip(arm, distance))
 }
 
 test verdict_after_trip {
   "0.005", "1e10" => "changed"
   "0.1", "1.5e11" => "refused"
   "100", "1e15"   => "refused"
+}
+
+fn last_name(source: Str) -> Text {
+  steps = parser.parse(source).steps
+  steps[steps.size - 1].name
+}
+
+fn scaled(source: Str, factor: F64) -> Text {
+  "{source}\nunits = scale {factor} {factor} {factor}\nscaled = compose {last_name(source)} units"
+}
+
+fn squared(source: Str, times: Int) -> Text {
+  var longer = "{source}\n", last = last_name(source)
+  for index in 0..times {
+    longer.add("square{index} = compose {last} {last}\n")
+    last = "square{index}"
+  }
+
+  longer
+}
+
+test "a change to larger units doesn't hide a change" {
+  expect verdict_on("3-swap-order", scaled(trip("0.005", "1e10"), 0.001)) == "changed"
+  expect verdict_on("3-swap-order", scaled(trip("0.1", "1.5e11"), 0.001)) == "refused"
+  expect verdict_on("1-transpose", scaled(squared("e = euler zyx 10 20 30", 40), 1e-4)) == "refused"
 }
 
 test "rotations about one axis commute, at any scale" (
