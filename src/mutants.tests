@@ -151,6 +151,40 @@ test "a change to larger units doesn't hide a change" {
   expect verdict_on("1-transpose", scaled(squared("e = euler zyx 10 20 30", 40), 1e-4)) == "refused"
 }
 
+// Returns the ids of the equivalent mutants, or none if the pipeline is refused. The last step's is
+// left out, since it's about the scaling itself.
+fn equivalents_when_scaled(source: Str, factor: F64) -> List<Id>? {
+  pipeline = parser.parse(scaled(source, factor))
+  if equivalence.estimate(pipeline).flaw() is not none { return none }
+  generate(pipeline)
+    .filter(m => m.is_equivalent and m.id.position < pipeline.steps.size - 1)
+    .map(m => m.id)
+}
+
+type Squarings = Int where 0 <= it <= 44
+type Digits = Int where 0 <= it <= 16
+type Halvings = Int where 1 <= it <= 100
+
+// Halving is exact, so it adds no rounding of its own.
+test "scaling a pipeline down changes no verdict, however large its rounding errors are" (
+  sample: Sample,
+  squarings: Squarings,
+  digits: Digits,
+  halvings: Halvings,
+) {
+  spin = squared("turn = euler zyx 10 20 30", squarings)
+  source = """
+    {sample.source()}{spin}
+    spun = compose {last_name(sample.source())} {last_name(spin)}
+    out = translate 1e{digits} 0 0
+    back = translate -1e{digits} 0 0
+    moved = compose spun out
+    returned = compose moved back
+    """
+  expect equivalents_when_scaled(source, F64(0.5).powi(halvings))
+    == equivalents_when_scaled(source, 1.0)
+}
+
 test "rotations about one axis commute, at any scale" (
   axis: [i8; 3],
   first: i16,
