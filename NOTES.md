@@ -31,9 +31,10 @@
   equivalent.
 - Operators don't look at a step's numbers. Negating an angle of 0 still makes a mutant, which is
   equivalent.
-- The limit on rounding is 0.001, or 0.1% of the original's largest entry if that's more. For an entry
-  of the 3 by 3 part, only that part's entries count. The original's errors and the mutant's may each
-  explain a change of up to that limit.
+- The limit on rounding is 0.1% of the original's largest entry, or 0.001 if that's more. For an entry
+  of the 3 by 3 part, only that part's entries count. Each use of a scale that shrinks every axis
+  shrinks the 0.001 by its largest factor, unless that's 0. The original's errors and the mutant's
+  may each explain a change of up to that limit.
 - A pipeline is refused if its transform overflows, or if errors in the 12th digit of its steps could
   move an entry of its 3 by 3 part past the limit. For the translation, it's the 14th digit.
 - A mutant whose matrix overflows isn't equivalent. It's tested with `Infinity` or `NaN` in

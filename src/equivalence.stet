@@ -14,8 +14,15 @@ import ./transform { Matrix, Transform }
 const step_error = 1e-12
 const trial_count = 8
 
-// `tolerances` is in the order of `transform.entries`.
-pub type Estimate { pub readonly value: Transform, pub readonly tolerances: [F64; 12] }
+type Shrinkage = F64 where 0.0 <= it <= 1.0
+
+// `tolerances` is in the order of `transform.entries`. `unit` stands in for the size of a matrix
+// whose entries cancel out or are flattened.
+pub type Estimate {
+  pub readonly value: Transform,
+  pub readonly tolerances: [F64; 12],
+  pub readonly unit: Shrinkage,
+}
   claim every index in 0..12 { suits(@tolerances[index], transform.entries(@value)[index]) }
 
 // No tolerance is negative, and an entry that overflowed has no finite one.
@@ -48,18 +55,32 @@ pub fn estimate(pipeline: Pipeline) -> Estimate {
     }
   }
 
-  Estimate { value, tolerances }
+  Estimate { value, tolerances, unit: unit_of(pipeline) }
+}
+
+// Returns what's left of a length of 1 after each scale that shrinks every axis.
+fn unit_of(pipeline: Pipeline) -> Shrinkage {
+  var units = List<Shrinkage>()
+  for step in pipeline.steps {
+    units.push(match step.action {
+      :scale(factors) if 0.0 < factors.max_abs_component() < 1.0 => factors.max_abs_component()
+      :compose(first, second) => units[first] * units[second]
+      else => 1.0
+    })
+  }
+
+  max(units[units.size - 1], F64.smallest_normal())
 }
 
 pub fn Estimate.flaw(self) -> Flaw? {
   claim (result is none) == every index in 0..12 {
-    @tolerances[index].is_finite() and not @tolerances[index] > most_accepted(@value, index)
+    @tolerances[index].is_finite() and not @tolerances[index] > @most_accepted(index)
   }
 
   if not @tolerances.all(tolerance => tolerance.is_finite()) { return :overflows }
 
   for index, tolerance in @tolerances {
-    invariant every at in 0..index { not @tolerances[at] > most_accepted(@value, at) }
+    invariant every at in 0..index { not @tolerances[at] > @most_accepted(at) }
 
     // The translation may well be 0 after a long move there and back, so it's given some of
     // `step_error`'s margin. Its real rounding errors are then still well under the limit.
@@ -70,30 +91,32 @@ pub fn Estimate.flaw(self) -> Flaw? {
   none
 }
 
-spec fn most_accepted(value: Transform, index: Int) -> F64 {
-  thousandth_for(value, index) * if index % 4 == 3 { 100.0 } else { 1.0 }
+spec fn Estimate.most_accepted(self, index: Int) -> F64 {
+  thousandth_for(@value, index, @unit) * if index % 4 == 3 { 100.0 } else { 1.0 }
 }
 
-// Returns 0.001, or 0.1% of the largest entry if that's more. A long translation doesn't count
+// Returns 0.1% of the largest entry, or of `unit` if that's more. A long translation doesn't count
 // toward the size of the 3 by 3 part.
-spec fn thousandth_for(value: Transform, index: Int) -> F64 {
+spec fn thousandth_for(value: Transform, index: Int, unit: F64) -> F64 {
   moved = if index % 4 == 3 {
     max(max(value.at.x.abs(), value.at.y.abs()), value.at.z.abs())
   } else {
     0.0
   }
 
-  0.001 * max(max(largest_entry(value.linear), moved), 1.0)
+  0.001 * max(max(largest_entry(value.linear), moved), unit)
 }
 
 // Returns the most that one pipeline's rounding may explain of a gap in an entry.
 fn Estimate.tolerance_limit(self, index: Int) -> F64 {
   require 0 <= index < 12
-  claim identical(result, thousandth_for(@value, index))
-  claim if every at in 0..12 { transform.entries(@value)[at].is_finite() } { result >= 0.0 }
+  claim identical(result, thousandth_for(@value, index, @unit))
+  claim if every at in 0..12 { transform.entries(@value)[at].is_finite() } {
+    0.0 <= result <= thousandth_for(@value, index, 1.0)
+  }
 
   moved = if is_translation(index) { @value.at.max_abs_component() } else { 0.0 }
-  1e-3 * max(max(largest_entry(@value.linear), moved), 1.0)
+  1e-3 * max(max(largest_entry(@value.linear), moved), @unit)
 }
 
 fn is_translation(index: Int) -> Bool { index % 4 == 3 }
@@ -111,7 +134,8 @@ spec fn is_near_at(original: Transform, mutant: Transform, index: Int) -> Bool {
   require 0 <= index < 12
 
   gap = gap_at(original, mutant, index)
-  gap.is_finite() and gap <= thousandth_for(original, index) + thousandth_for(original, index)
+  thousandth = thousandth_for(original, index, 1.0)
+  gap.is_finite() and gap <= thousandth + thousandth
 }
 
 spec fn gap_at(a: Transform, b: Transform, index: Int) -> F64 {
@@ -133,10 +157,11 @@ pub fn are_equivalent(original: Estimate, mutant: Estimate) -> Bool {
     prove limit >= 0.0
     prove if have_same_matrix(original.value, mutant.value) { gap == 0.0 }
     (first, second) = (original.rounding(index, limit), mutant.rounding(index, limit))
-    proof sum_is_bounded(first, second, limit)
+    spec thousandth = thousandth_for(original.value, index, 1.0)
+    proof sum_is_bounded(first, second, thousandth)
     tolerance = first + second
     if not (gap <= tolerance and gap.is_finite()) { return false }
-    prove gap <= limit + limit
+    prove gap <= thousandth + thousandth
     prove is_near_at(original.value, mutant.value, index)
   }
 

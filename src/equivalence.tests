@@ -33,6 +33,7 @@ test "a change in any one entry is seen" {
   expect not are_equivalent(uncertain(1.0, 0, 0.0), Estimate {
     value: with_entry_moved(Transform.identity(), index, 1e-15),
     tolerances: [0.0; 12],
+    unit: 1.0,
   })
 }
 
@@ -87,7 +88,7 @@ fn uncertain(size: F64, index: Int, tolerance: F64) -> Estimate {
   var tolerances = [0.0; 12]
   tolerances[index] = tolerance
   linear = Matrix.from_scale(vec3(size, size, size))
-  Estimate { value: Transform { linear, at: Vector.zero() }, tolerances }
+  Estimate { value: Transform { linear, at: Vector.zero() }, tolerances, unit: 1.0 }
 }
 
 fn flaw_of(size: F64, index: Int, tolerance: F64) -> Flaw? {
@@ -109,6 +110,19 @@ test flaw_of {
   -500.0, 3, 50.1        => :unstable
   1.0, 3, F64.infinity() => :overflows
   1.0, 0, F64.nan()      => :overflows
+}
+
+// Returns the unit of one step that's followed twice by another.
+fn unit_after(first: Str, second: Str) -> F64 {
+  estimate_of("a = {first}\nb = {second}\nc = compose a b\nd = compose c b").unit
+}
+
+test "the unit shrinks with each use of a scale that shrinks every axis" {
+  expect unit_after("scale 0.5 -0.5 0", "scale 0.125 -0.25 0") == 0.03125
+  expect unit_after("scale 0.5 0.5 0.5", "scale 4 4 4") == 0.5
+  expect unit_after("scale 0.5 1 0.5", "translate 0.5 0 0") == 1.0
+  expect unit_after("euler zyx 10 20 30", "scale 0 0 0") == 1.0
+  expect unit_after("quat 0 0 1 1", "scale 1e-200 0 0") == F64.smallest_normal()
 }
 
 test "each squaring doubles the errors, until the pipeline is refused" {
