@@ -45,6 +45,13 @@ test commute {
   "translate 0 1 0", "scale 1e15 2 1"                        => false
 }
 
+test "the digits that a number loses when it's read aren't a difference" {
+  // Ten thousand whole turns do nothing, and so does their transpose.
+  expect verdict_on("1-transpose", "e = euler zxz 3600030.1 0 -30.1") == "equivalent"
+  expect verdict_on("1-transpose", "e = euler zxz 1e23 0 -280") == "refused"
+  expect commute("quat 1e-315 3e-315 0 1e-315 normalize", "quat 1 3 0 2 normalize")
+}
+
 test "what a later step hides is equivalent" {
   expect equivalents("e = euler xyz 0 0 30\nflat = scale 0 0 1\nc = compose e flat").size == 6
 }
