@@ -1,5 +1,6 @@
 // These tests hold the tolerance in place. Their figures come from NOTES.md, and not from the
 // module's constants.
+import extra/space
 import ./parser
 import ./pipeline { Step }
 
@@ -57,6 +58,44 @@ test "a step's tolerance is near an error in its 12th digit, wherever the step i
     tolerances = estimate(Pipeline { steps }).tolerances
     for index in [0, 3, 5, 7, 10, 11] { expect 0.2e-12 <= tolerances[index] <= 1.001e-12 }
   }
+}
+
+type Zeros = Int where 0 <= it <= 25
+type Exponent = Int where -323 <= it <= 300
+
+// Only a number that's extreme may get its pipeline refused.
+fn expect_same_rotation(plain: Str, written: Str, is_extreme: Bool) {
+  if is_extreme and estimate_of(written).flaw() is not none { return }
+  expect estimate_of(written).flaw() is none
+  expect are_alike(plain, written)
+}
+
+test "whole turns that are added to an angle aren't a difference" (
+  order: space.EulerOrder,
+  degrees: u8,
+  fraction: u16,
+  zeros: Zeros,
+) {
+  angles = each("A 20 30", "10 A 30", "10 20 -A")
+  step = "a = euler {order.name} {angles}"
+  with_turns = "36{"0".repeat(zeros)}{Int(degrees).zero_pad(3)}.{fraction}"
+  expect_same_rotation(
+    step.replace("A", "{degrees}.{fraction}"),
+    step.replace("A", with_turns),
+    is_extreme: zeros > 7,
+  )
+}
+
+test "the length of a quaternion that's normalized isn't a difference" (
+  parts: [i8; 3],
+  exponent: Exponent,
+) {
+  step = "a = quat {parts[0]}E {parts[1]}E {parts[2]}E 7.3E normalize"
+  expect_same_rotation(
+    step.replace("E", ""),
+    step.replace("E", "e{exponent}"),
+    is_extreme: exponent < -315,
+  )
 }
 
 test "an entry where a long quaternion's products cancel has the error of those products" {
