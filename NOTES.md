@@ -37,6 +37,8 @@
   may each explain a change of up to that limit.
 - A pipeline is refused if its transform overflows, or if errors in the 12th digit of its steps could
   move an entry of its 3 by 3 part past the limit. For the translation, it's the 14th digit.
+- An angle of over about 16 turns is taken to be uncertain in its 14th digit, so one of 1e13 degrees
+  gets its pipeline refused.
 - A mutant whose matrix overflows isn't equivalent. It's tested with `Infinity` or `NaN` in
   `MUTANT_MATRIX`.
 - A quaternion of four zeros is refused, with or without `normalize`.

@@ -208,7 +208,7 @@ fn gaps(a: Transform, b: Transform) -> [F64; 12] {
 fn perturb(action: Action, exact: Transform, edit rng: random.Rng) -> Transform {
   is_rotation = action is :quat(_) | :euler(_)
   floors = if is_rotation {
-    rotation_floors(exact.linear)
+    rotation_floors(exact.linear, reading_floor(action))
   } else {
     Matrix.from_scale(Vector.zero())
   }
@@ -225,10 +225,26 @@ fn perturb(action: Action, exact: Transform, edit rng: random.Rng) -> Transform 
 // A rotation's entries are differences of products, so even one near 0 has a full-sized error. A
 // long quaternion's products can be far over 1. But an entry then has the same two as its mirror
 // image across the diagonal, and one of those entries is their sum.
-fn rotation_floors(rotation: Matrix) -> Matrix {
-  full_size = vec3(1.0, 1.0, 1.0) * min(largest_entry(rotation), 1.0)
+fn rotation_floors(rotation: Matrix, at_least: F64) -> Matrix {
+  full_size = vec3(1.0, 1.0, 1.0) * max(min(largest_entry(rotation), 1.0), at_least)
   Matrix { x, y, z } = rotation.transpose()
   Matrix { x: x.abs().max(full_size), y: y.abs().max(full_size), z: z.abs().max(full_size) }
+}
+
+// Returns a floor that covers the digits that a rotation's numbers lost when they were read. It's
+// only over 1 for an angle of many turns, which gets an error in its 14th digit, or for a
+// quaternion below the smallest normal float.
+fn reading_floor(action: Action) -> F64 {
+  match action {
+    :euler(euler) => {
+      [a, b, c] = euler.degrees
+      vec3(a, b, c).max_abs_component().to_radians() / 100.0
+    }
+    :quat(quat) if quat.is_normalized => {
+      F64.smallest_normal() / max(quat.vector.max_abs_component(), quat.w.abs())
+    }
+    else => 0.0
+  }
 }
 
 fn perturb_vector(exact: Vector, floors: Vector, edit rng: random.Rng) -> Vector {
