@@ -228,7 +228,7 @@ test "a wrong command line is refused" with scenarios {
 test "a signal ends the run with no report, and leaves no mutant on the disk" with scenarios {
   // The files are the user's own, the tool's copy of it, and one for each mutant that's running.
   (waiting_on, file_count) = each(("original", 2), ("1-transpose", 3))
-  (signal, exit_code) = each((unix.SignalKind.int, 130), (:term, 143), (:hup, 129))
+  (signal, exit_code) = each((unix.SignalKind.int, 130), (:term, 143), (:hup, 129), (:quit, 131))
   with_tool(() => {
     process = start_command("run half -- hangs {waiting_on}")
     expect process.wait_for_exit(10s) is none
