@@ -47,6 +47,6 @@
   it doesn't pass on the original.
 - A test that times out or is interrupted gets SIGTERM, and SIGKILL a second later. Processes that a
   test leaves behind are killed when it ends.
-- SIGINT, SIGTERM and SIGHUP interrupt a run, and its temporary files are removed. Any other signal
-  that ends the tool, such as SIGQUIT or SIGKILL, ends the tests too but leaves those files.
+- SIGINT, SIGTERM, SIGHUP and SIGQUIT interrupt a run, and its temporary files are removed. Any other
+  signal that ends the tool, such as SIGKILL, ends the tests too but leaves those files.
 - If any test can't be started, or the tool is interrupted, there's no report.

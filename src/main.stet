@@ -103,7 +103,7 @@ fn test_until_signal(original: Pipeline, plan: runner.Plan) -> List<Finding> {
 
   // This never waits, so it wouldn't notice a signal that was being caught.
   all = mutants.generate(original)
-  (findings, received) = sockets.until_signal([:int, :term, :hup], 5s, () => {
+  (findings, received) = sockets.until_signal([:int, :term, :hup, :quit], 5s, () => {
     runner.test_mutants(original, all, plan)
   }) catch e {
     fail match e {
