@@ -39,6 +39,10 @@ pub fn test_mutants(original: Pipeline, mutants: [Mutant], plan: Plan) -> List<F
   claim before run_mutants(_, _, _, _, _) { check_original returned _ }
   claim before check_original(_, tested, _, _) { identical(tested, original) }
   claim before run_mutants(_, mutated, _, _, _) { identical(mutated, original) }
+
+  // The original and every mutant get the same command and timeout, and `jobs` is the caller's.
+  claim before start(_, _, _, _, used, _, _) { identical(used, plan) }
+  claim before run_mutants(_, _, _, used, _) { identical(used, plan) }
   claim if succeeds { are_findings_of(result, mutants) }
 
   io.with_temp_folder(folder => {
@@ -161,6 +165,13 @@ fn start(
   folder: Path,
   output: exec.Stdio,
 ) {
+  claim before Children<Int>.add(_, added, _, timeout, _) {
+    added == key and timeout == plan.timeout
+  }
+
+  claim if succeeds { Children<Int>.add returned true }
+  claim exec.start.calls.size <= 1
+
   file = file_of(label, folder)
   io.save(file, tested.source(), durable: false)
   path = exec.path_argument(file)
@@ -190,6 +201,10 @@ fn file_of(label: Str, folder: Path) -> Path { "{folder}/{label}.pipeline" }
 // Stops the tests whose time is up, even if `patience` is 0s. Returns none if there's no event by
 // the end of that time.
 fn next_event(edit running: Running, patience: Duration) -> children.Event<Int>? {
+  claim if succeeds {
+    any Children<Int>.next(_) returned event { identical(event, result) }
+  }
+
   tasks.limit_waits(patience, () => running.wait())
   if tasks.is_canceled() { fail Error.interrupted }
   running.next()

@@ -19,6 +19,7 @@ pub fn Finding.verdict(self) -> Verdict {
   // Nobody is sent to write a test that can't exist, or told that a test caught what it didn't.
   claim if result == :survived { not @mutant.is_equivalent and @outcome == :passed }
   claim if result == :killed { @outcome == :failed }
+  claim if result == :timed_out { @outcome == :timed_out }
 
   if @mutant.is_equivalent { return :equivalent }
   match @outcome {
