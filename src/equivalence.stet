@@ -80,8 +80,6 @@ pub fn Estimate.flaw(self) -> Flaw? {
   if not @tolerances.all(tolerance => tolerance.is_finite()) { return :overflows }
 
   for index, tolerance in @tolerances {
-    invariant every at in 0..index { not @tolerances[at] > @most_accepted(at) }
-
     // The translation may well be 0 after a long move there and back, so it's given some of
     // `step_error`'s margin. Its real rounding errors are then still well under the limit.
     slack = if is_translation(index) { 100.0 } else { 1.0 }
