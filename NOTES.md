@@ -8,9 +8,19 @@
 - **How equal is "equals"?** Floating point makes exact equality useless, so transforms are equal if
   an error in the 12th digit of each step could explain their difference. Dropping the normalization
   of `0 0 0.7071 0.7071` is therefore a real change, though a small one.
+- **Should a pipeline whose translation is lost in rounding be refused?** Here it is, as after a move
+  of about 1e11 times the model's size there and back. To accept it would risk rule 1 or rule 2.
+- **Should a small entry be judged apart from the large ones?** The limit on rounding goes by the
+  largest. So beside an entry of 1e15, a change of 1 in another may count as equal, if a later
+  rotation's errors could explain it.
+- **Should a pipeline that underflows be refused?** Here it isn't. A number or a product under about
+  1e-324 becomes 0, as it would in the user's code. If that wipes out the matrix, every mutant is
+  equivalent, even where a later step would have scaled it back up.
 - **What if a mutant is lost in rounding, and the original isn't?** Rules 1 and 2 then can't both be
   kept for sure. Its own errors may explain no more than the limit on rounding (see below).
   Past that it counts as a real change, since a test can see the difference in its matrix.
+- **What if the tests can't run side by side?** The original runs alone and the mutants don't, so
+  tests that clash over a file or a port may count as kills. `--jobs 1` avoids that.
 - **What does a quaternion do without its normalization?** Libraries differ. Here it goes through
   the usual matrix formula, with `1 - 2(y² + z²)` on the diagonal, as in glam, Eigen and three.js.
 
@@ -45,6 +55,8 @@
 - A step's name has only ASCII letters, digits and `_`, and no two steps share one.
 - The test has no input and its output is dropped, except that up to its last 20 lines are shown if
   it doesn't pass on the original.
+- Timeouts are checked between starts. A test that ends after its timeout, but before the next check,
+  keeps its own result.
 - A test that times out or is interrupted gets SIGTERM, and SIGKILL a second later. Processes that a
   test leaves behind are killed when it ends.
 - SIGINT, SIGTERM, SIGHUP and SIGQUIT interrupt a run, and its temporary files are removed. Any other
