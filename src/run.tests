@@ -15,9 +15,16 @@ import ./samples { Sample }
 port Watcher {
   begin(id: Str)
   end()
+  lock() -> Bool  // Returns false if it's taken.
+  unlock()
 }
 
-shared type Watch { ids: List<Text> = [], running: Int = 0, most_running: Int = 0 }
+shared type Watch {
+  ids: List<Text> = [],
+  running: Int = 0,
+  most_running: Int = 0,
+  is_locked: Bool = false,
+}
 
 Watch is Watcher {
   fn begin(edit self, id: Str) {
@@ -27,6 +34,10 @@ Watch is Watcher {
   }
 
   fn end(edit self) { @running -= 1 }
+
+  fn lock(edit self) -> Bool { not replace(edit @is_locked, true) }
+
+  fn unlock(edit self) { @is_locked = false }
 }
 
 with Watcher = Watch {}
@@ -60,6 +71,13 @@ fn fake_test(program: Str) -> u8 {
       Watcher.end()
       if id.contains("negate-angle") { 1 } else { 0 }
     }
+    "locks" => {
+      // This never looks at the pipeline, and only fails if another test has the lock.
+      if not Watcher.lock() { return 1 }
+      _ = tasks.sleep(500ms)
+      Watcher.unlock()
+      0
+    }
     "told" => {
       // The arguments are an id and what to do on it, for each mutant.
       words = Env.args().map(argument => "{argument}")
@@ -84,7 +102,11 @@ fn fake_test(program: Str) -> u8 {
 const turret: [u8] = embed "../examples/turret.pipeline"
 
 fn with_tool(scene: fn()) {
-  files: [(Str, [u8])] = [("turret", turret), ("half", "q = quat 0 0 2 0 normalize")]
+  files: [(Str, [u8])] = [
+    ("turret", turret),
+    ("half", "q = quat 0 0 2 0 normalize"),
+    ("turn", "turn = euler zxz 30 20 30"),
+  ]
   scenarios.run(tool.main, autostart: false, files: files, other_programs: fake_test, scene)
 }
 
@@ -182,6 +204,34 @@ test "a whole run agrees with the plain model" (
     expect summary(result).contains(": {counts.join(", ")}; ")
     if out_of > 0 { expect summary(result).contains("score: {killed}/{out_of} ") }
     expect result.exit_code == if killed == out_of { 0 } else { 1 }
+  })
+}
+
+fn passed_alone(label: Str) -> CommandResult {
+  CommandResult {
+    exit_code: 3,
+    stderr: "transmute: the test failed on {label} and then passed on it alone, "
+      + "so it's flaky or can't run side by side. Try --jobs 1\n",
+  }
+}
+
+test "tests that clash over a lock get no score, and the true one with --jobs 1" with scenarios {
+  expected = """
+    MUTANT            VERDICT     DIFFERENCE  CHANGED STEP
+    1-swap-order      equivalent  none        turn = euler zxz 30 20 30
+    1-transpose       survived    1.68        turn = euler zxz -30 -20 -30
+    1-negate-angle-1  survived    0.866       turn = euler zxz -30 20 30
+    1-negate-angle-2  survived    0.592       turn = euler zxz 30 -20 30
+    1-negate-angle-3  survived    0.866       turn = euler zxz 30 20 -30
+
+    5 mutants: 0 killed, 4 survived, 1 equivalent, 0 timed out
+    score: 0/4 (0.0%)
+
+    """
+  with_tool(() => {
+    expect run_command("run turn --jobs 4 -- locks") == passed_alone("1-negate-angle-2")
+    expect run_command("run turn --jobs 1 -- locks")
+      == CommandResult { exit_code: 1, stdout: expected }
   })
 }
 
