@@ -15,6 +15,7 @@ import ./samples { Sample }
 port Watcher {
   begin(id: Str)
   end()
+  runs_of(id: Str) -> Int
   lock() -> Bool  // Returns false if it's taken.
   unlock()
 }
@@ -23,17 +24,21 @@ shared type Watch {
   ids: List<Text> = [],
   running: Int = 0,
   most_running: Int = 0,
+  was_last_alone: Bool = true,
   is_locked: Bool = false,
 }
 
 Watch is Watcher {
   fn begin(edit self, id: Str) {
     @ids.push(id)
+    @was_last_alone = @running == 0
     @running += 1
     @most_running = max(@most_running, @running)
   }
 
   fn end(edit self) { @running -= 1 }
+
+  fn runs_of(self, id: Str) -> Int { @ids.count(seen => seen == id) }
 
   fn lock(edit self) -> Bool { not replace(edit @is_locked, true) }
 
@@ -84,6 +89,20 @@ fn fake_test(program: Str) -> u8 {
       at = words.find(id) else return 0
       _ = tasks.sleep(if words[at + 1] == "hangs" { 1h } else { 100ms * (at % 7) })
       if words[at + 1] == "rejects" { 1 } else { 0 }
+    }
+    "fickle" => {
+      // The arguments are the file, and for each mutant its id, what to do on it, and what to do if
+      // it comes again with just the same file, variables and arguments.
+      words = Env.args().map(argument => "{argument}")
+      at = words.find(id) else return 0
+      source = io.read_text("{Env.args()[0]}") catch _ { return 9 }
+      given = "{id} {variable("MUTANT_FILE")} {variable("MUTANT_MATRIX")} {words} {source}"
+      behavior = words[at + 1 + Watcher.runs_of(given)]
+      Watcher.begin(given)
+      _ = tasks.sleep(200ms * (at % 7))
+      Watcher.end()
+      if behavior == "hangs" { _ = tasks.sleep(2.5s) }
+      if behavior == "rejects" { 1 } else { 0 }
     }
     "stubborn" => {
       // This notes SIGTERM, and carries on until it's killed.
@@ -232,6 +251,53 @@ test "tests that clash over a lock get no score, and the true one with --jobs 1"
     expect run_command("run turn --jobs 4 -- locks") == passed_alone("1-negate-angle-2")
     expect run_command("run turn --jobs 1 -- locks")
       == CommandResult { exit_code: 1, stdout: expected }
+  })
+}
+
+// Reads a mutant's DIFFERENCE from its row in a report or a list.
+fn difference_in(row: Str) -> F64 {
+  words = row.cut('=').0.words().list()
+  match words[words.size - 2] {
+    "none" => -1.0
+    "overflow" => F64.infinity()
+    number => number.to_float() else panic("a difference is a number")
+  }
+}
+
+test "the smallest change that failed is tried alone, and a pass there leaves no score" (
+  sample: Sample,
+  behaviors: [(Behavior, Behavior); 5],
+  jobs: FewJobs,
+) with scenarios {
+  labels = mutation.ids(parser.parse(sample.source())).map(id => id.label())
+  var once = "", twice = ""
+  for index, label in labels {
+    (first, second) = behaviors[index % 5]
+    once.add(" {label} {first.name}")
+    twice.add(" {label} {first.name} {second.name}")
+  }
+
+  with_tool(() => {
+    scenarios.write_file("sample", sample.source())
+    plain = run_command("run sample -j 1 -t 2s -- told{once}")
+    differences = plain.stdout.lines()[1..labels.size + 1].map(difference_in)
+    var chosen: Int? = none
+    for index, difference in differences {
+      if jobs == 1 or behaviors[index % 5].0 != :rejects { continue }
+      if chosen is some(best) and differences[best] <= difference { continue }
+      chosen = index
+    }
+
+    result = run_command("run sample -j {jobs} -t 2s -- fickle \{}{twice}")
+    if chosen is some(index) {
+      expect Watcher.ids.size == labels.size + 1 and Watcher.was_last_alone
+      expect Watcher.ids[labels.size].starts_with("{labels[index]} ")
+      expect Watcher.runs_of(Watcher.ids[labels.size]) == 2
+      expect result
+        == if behaviors[index % 5].1 == :passes { passed_alone(labels[index]) } else { plain }
+    } else {
+      expect Watcher.ids.size == labels.size and result == plain
+    }
   })
 }
 
