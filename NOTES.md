@@ -19,8 +19,6 @@
 - **What if a mutant is lost in rounding, and the original isn't?** Rules 1 and 2 then can't both be
   kept for sure. Its own errors may explain no more than the limit on rounding (see below).
   Past that it counts as a real change, since a test can see the difference in its matrix.
-- **What if the tests can't run side by side?** The original runs alone and the mutants don't, so
-  tests that clash over a file or a port may count as kills. `--jobs 1` avoids that.
 - **What does a quaternion do without its normalization?** Libraries differ. Here it goes through
   the usual matrix formula, with `1 - 2(y² + z²)` on the diagonal, as in glam, Eigen and three.js.
 
@@ -33,6 +31,8 @@
    and no two mutants share one.
 5. A mutant is called killed only if my test passed on the original and then failed on that mutant.
 6. No more tests run at once than I asked for, and none is left running when the tool ends.
+7. If my test fails on a mutant and then passes on it alone, I get no score.
+8. The extra run never changes a verdict or a count in a report.
 
 ## Other rules
 - The score is rounded down to a tenth of a percent. If no mutant changes the transform, there's no
@@ -55,6 +55,8 @@
 - A step's name has only ASCII letters, digits and `_`, and no two steps share one.
 - The test has no input and its output is dropped, except that up to its last 20 lines are shown if
   it doesn't pass on the original.
+- The mutant for the extra run is chosen by DIFFERENCE as it's printed, so two that agree to three
+  digits tie.
 - Timeouts are checked between starts. A test that ends after its timeout, but before the next check,
   keeps its own result.
 - A test that times out or is interrupted gets SIGTERM, and SIGKILL a second later. Processes that a

@@ -91,6 +91,10 @@ fn explain(error: runner.Error, plan: runner.Plan) -> Failure {
     :original_timed_out(output) => {
       no_results("the test takes over {plan.timeout} on the original pipeline", output)
     }
+    :passed_alone(id) => no_results(
+      "the test failed on {id.label()} and then passed on it alone, "
+        + "so it's flaky or can't run side by side. Try --jobs 1"
+    )
     :not_run(reason) => no_results("can't run '{plan.command[0]}': {reason}")
     :interrupted => no_results("interrupted")
   }

@@ -1,4 +1,5 @@
 // Makes every mutant of a pipeline, and compares it with the original.
+import printf
 import ./equivalence { Estimate }
 import ./mutation { Id }
 import ./pipeline { Pipeline }
@@ -7,6 +8,21 @@ import ./transform { Transform }
 // This doesn't keep the mutated pipeline, since all of those would take memory in proportion to the
 // square of the number of steps. `mutation.apply` makes it again.
 pub data Mutant { id: Id, changed_line: Text, difference: F64, is_equivalent: Bool }
+
+pub fn Mutant.difference_text(self) -> Text {
+  if @is_equivalent { return "none" }
+  if not @difference.is_finite() { return "overflow" }
+  printf.format_double(@difference, 'g', 3)
+}
+
+// Orders mutants by their differences as they're printed, so that rounding doesn't break a tie.
+pub fn Mutant.difference_rank(self) -> F64 {
+  if @is_equivalent { return 0.0 }
+  if not @difference.is_finite() { return F64.infinity() }
+
+  // The largest floats are printed as 1.8e+308, which is too large to read.
+  @difference_text().to_float() else F64.max_value()
+}
 
 // Says that a mutant with the original's matrix is equivalent, and that one far from it isn't.
 spec fn is_judged_fairly(mutant: Mutant, original: Transform, mutated: Transform) -> Bool {

@@ -1,5 +1,4 @@
 // Words what the tool has found.
-import printf
 import unicode
 import ./mutants { Mutant }
 import ./scoring { Finding, Score }
@@ -7,7 +6,7 @@ import ./scoring { Finding, Score }
 pub fn listing(mutants: [Mutant]) -> Text {
   var rows: List<List<Text>> = [["MUTANT", "DIFFERENCE", "CHANGED STEP"]]
   for mutant in mutants {
-    rows.push([mutant.id.label(), difference_text(mutant), mutant.changed_line])
+    rows.push([mutant.id.label(), mutant.difference_text(), mutant.changed_line])
   }
 
   equivalent = mutants.count(mutant => mutant.is_equivalent)
@@ -19,7 +18,7 @@ pub fn results(findings: [Finding]) -> Text {
   for finding in findings {
     mutant = finding.mutant
     verdict = finding.verdict().label
-    rows.push([mutant.id.label(), verdict, difference_text(mutant), mutant.changed_line])
+    rows.push([mutant.id.label(), verdict, mutant.difference_text(), mutant.changed_line])
   }
 
   "{unicode.format_table(rows, [])}\n{warning(findings)}{summary(findings)}"
@@ -50,10 +49,4 @@ fn count_text(count: Int) -> Text {
 fn score_text(score: Score) -> Text {
   per_mille = score.per_mille() else return "none, since no mutant changes the transform"
   "{score.killed}/{score.out_of} ({per_mille / 10}.{per_mille % 10}%)"
-}
-
-fn difference_text(mutant: Mutant) -> Text {
-  if mutant.is_equivalent { return "none" }
-  if not mutant.difference.is_finite() { return "overflow" }
-  printf.format_double(mutant.difference, 'g', 3)
 }

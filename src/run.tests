@@ -173,7 +173,8 @@ test "tests run several at once, up to --jobs, and each keeps its own verdict" w
     result = run_command("run turret --jobs {jobs} --timeout 6s -- uneven")
     expect Watcher.most_running == min(jobs, 11)
     expect Watcher.ids[0] == "original"
-    expect Watcher.ids.size == 12 and Set.of(Watcher.ids).size == 12
+    expect Set.of(Watcher.ids[..12]).size == 12
+    expect Watcher.ids[12..].join(" ") == if jobs == 1 { "" } else { "3-negate-angle-2" }
     expect result.stdout.lines()
         .filter(line => line.contains("  killed  "))
         .map(line => line.cut(' ').0)
@@ -251,6 +252,42 @@ test "tests that clash over a lock get no score, and the true one with --jobs 1"
     expect run_command("run turn --jobs 4 -- locks") == passed_alone("1-negate-angle-2")
     expect run_command("run turn --jobs 1 -- locks")
       == CommandResult { exit_code: 1, stdout: expected }
+  })
+}
+
+test "only the smallest change that failed is tried again" with scenarios {
+  expected = """
+    MUTANT            VERDICT     DIFFERENCE  CHANGED STEP
+    1-swap-order      equivalent  none        turn = euler zxz 30 20 30
+    1-transpose       killed      1.68        turn = euler zxz -30 -20 -30
+    1-negate-angle-1  killed      0.866       turn = euler zxz -30 20 30
+    1-negate-angle-2  killed      0.592       turn = euler zxz 30 -20 30
+    1-negate-angle-3  killed      0.866       turn = euler zxz 30 20 -30
+
+    5 mutants: 4 killed, 0 survived, 1 equivalent, 0 timed out
+    score: 4/4 (100.0%)
+
+    """
+  (smallest, others, result) = each(
+    ("passes", "rejects", passed_alone("1-negate-angle-2")),
+    ("rejects", "passes", CommandResult { stdout: expected }),
+    ("hangs", "passes", CommandResult { stdout: expected }),
+  )
+  behaviors = "1-transpose rejects {others} 1-negate-angle-1 rejects {others} "
+    + "1-negate-angle-2 rejects {smallest} 1-negate-angle-3 rejects {others}"
+  with_tool(() => {
+    expect run_command("run turn -j 2 -t 2s -- fickle \{} {behaviors}") == result
+  })
+}
+
+test "a signal during the extra run leaves no score, and no mutant on the disk" with scenarios {
+  with_tool(() => {
+    process = start_command(`run turn -j 2 -- fickle {} 1-transpose rejects hangs`)
+    expect scenarios.becomes_true(5s, () => Watcher.ids.size == 2)
+    process.signal(:term)
+    expect process.wait_for_exit(1s) == 143
+    expect process.stdout() == "" and process.stderr() == "transmute: interrupted\n"
+    expect scenarios.count_files_containing("turn = euler") == 1
   })
 }
 

@@ -5,7 +5,7 @@ import exec
 import io
 import tasks
 import ./mutants { Mutant }
-import ./mutation
+import ./mutation { Id }
 import ./pipeline { Pipeline }
 import ./scoring { Finding, Outcome }
 import ./transform
@@ -20,6 +20,7 @@ pub data Plan { command: Words, jobs: Jobs, timeout: Duration }
 pub type Error =
   | original_failed(exit_code: Int, output: Text)
   | original_timed_out(output: Text)
+  | passed_alone(Id)
   | not_run(reason: Text)
   | interrupted
 
@@ -45,11 +46,39 @@ pub fn test_mutants(original: Pipeline, mutants: [Mutant], plan: Plan) -> List<F
   claim before run_mutants(_, _, _, used, _) { identical(used, plan) }
   claim if succeeds { are_findings_of(result, mutants) }
 
+  // If tests may have run side by side and any failed, there are only results once one of those has
+  // been tried alone. That run changes no finding, and there's no other extra run.
+  claim if succeeds and plan.jobs > 1 {
+    every finding in result { finding.outcome != :failed } or check_failure returned _
+  }
+
+  claim before check_failure(_, mutated, id, _, _) {
+    plan.jobs > 1
+      and identical(mutated, original)
+      and any run_mutants(_, _, _, _, _) returned found {
+        any finding in found { finding.mutant.id == id and finding.outcome == :failed }
+      }
+  }
+
+  claim if succeeds {
+    start.calls.size <= mutants.size + if plan.jobs > 1 { 2 } else { 1 }
+  }
+
+  claim run_mutants.calls.size <= 1
+  claim if succeeds {
+    any run_mutants(_, _, _, _, _) returned found { identical(result, found) }
+  }
+
   io.with_temp_folder(folder => {
     var running = Running.new(max_queued_bytes: 0)
     {
       check_original(edit running, original, plan, folder)
-      run_mutants(edit running, original, mutants, plan, folder)
+      findings = run_mutants(edit running, original, mutants, plan, folder)
+      if plan.jobs > 1 and scoring.find_smallest_failure(findings) is some(index) {
+        check_failure(edit running, original, findings[index].mutant.id, plan, folder)
+      }
+
+      findings
     } catch e {
       running.stop_all()  // The tests get time to clean up before their files are removed.
       fail e
@@ -60,6 +89,7 @@ pub fn test_mutants(original: Pipeline, mutants: [Mutant], plan: Plan) -> List<F
 // Fails unless the test passes on the original. A test that always failed would kill every mutant.
 fn check_original(edit running: Running, original: Pipeline, plan: Plan, folder: Path) {
   claim before start(_, _, _, tested, _, _, _) { identical(tested, original) }
+  claim start.calls.size <= 1
   claim if succeeds { outcome_of returned :passed }
   claim if succeeds {
     any next_event(_, _) returned event {
@@ -80,6 +110,27 @@ fn check_original(edit running: Running, original: Pipeline, plan: Plan, folder:
       }
       :error(_, _) | :writable(_) => {}
     }
+  }
+}
+
+// Runs the test again on a mutant that it failed on, and fails if it now passes. Tests that clash
+// when they run side by side would kill mutants without looking at them.
+fn check_failure(edit running: Running, original: Pipeline, id: Id, plan: Plan, folder: Path) {
+  proved require mutation.has_mutant(original, id)
+  claim before start(_, _, label, tested, _, _, _) {
+    label == id.label() and identical(tested, mutation.apply(original, id))
+  }
+
+  claim start.calls.size <= 1
+  claim if succeeds {
+    start returned _ and (was_seen(0, :failed) or was_seen(0, :timed_out))
+  }
+
+  start(edit running, 0, id.label(), mutation.apply(original, id), plan, folder, :discard)
+  loop {
+    some(:exited(0, ended)) = next_event(edit running, forever) else continue
+    if outcome_of(ended.status) == :passed { fail Error.passed_alone(id) }
+    return
   }
 }
 
@@ -112,6 +163,9 @@ fn run_mutants(
 
   // A test is only started while fewer than `jobs` have yet to end.
   claim before start(_, _, _, _, _, _, _) { start.calls.size - exits_seen() < plan.jobs }
+
+  // None is left running beside the extra run.
+  claim if succeeds { start.calls.size <= mutants.size <= exits_seen() }
 
   var outcomes = Map<Int, Outcome>(), started = 0
   while outcomes.size < mutants.size {

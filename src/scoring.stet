@@ -29,6 +29,21 @@ pub fn Finding.verdict(self) -> Verdict {
   }
 }
 
+// Returns the position of the first of the smallest changes that the test failed on.
+pub fn find_smallest_failure(findings: [Finding]) -> Int? {
+  claim (result is none) == every finding in findings { finding.outcome != :failed }
+  claim if result is some(index) {
+    0 <= index < findings.size and findings[index].outcome == :failed
+  }
+
+  var failures = List<Int>()
+  for index, finding in findings {
+    if finding.outcome == :failed { failures.push(index) }
+  }
+
+  failures.min_by(index => findings[index].mutant.difference_rank())
+}
+
 pub data Tally { killed: Size, survived: Size, equivalent: Size, timed_out: Size }
 
 pub fn tally(findings: [Finding]) -> Tally {

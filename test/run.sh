@@ -54,6 +54,14 @@ expect_text out 'equivalent mutants: 1-negate-quaternion'
 expect_exit 3 "$PROGRAM" run turn.pipeline -- ./no-such-test
 expect_text err "can't run './no-such-test': no such file or folder"
 
+# Tests that clash over a lock get no score. The first to take it keeps it until another has failed.
+expect_exit 3 "$PROGRAM" run turn.pipeline --jobs 3 -- sh -c '
+  mkdir lock || { touch clashed; exit 1; }
+  until [ "$MUTANT_ID" = original ] || [ -e clashed ]; do sleep 0.1; done
+  rmdir lock'
+expect_text err 'Try --jobs 1'
+[ ! -s out ]
+
 # A test has no input, and what it prints stays out of the report.
 expect_exit 1 "$PROGRAM" run turn.pipeline -- \
   sh -c 'echo noise; echo noise >&2; ! read -r line' < turn.pipeline
