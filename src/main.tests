@@ -88,3 +88,58 @@ test "list shows how much each mutant changes the transform" with scenarios {
     expect run_command("list long") == CommandResult { stdout: expected }
   })
 }
+
+// Scales a turn down twice, and then up twice.
+fn down_and_up(down: Str, up: Str) -> Text {
+  """
+    a = scale {down}
+    b = compose a a
+    e = euler zyx 10 0 0
+    c = compose e b
+    u = scale {up}
+    d = compose c u
+    f = compose d u
+    """
+}
+
+fn is_refused_for_underflow(command: Str) -> Bool {
+  result = run_command(command)
+  result.exit_code == 2 and result.stdout == "" and result.stderr.contains("underflows")
+}
+
+test "a pipeline that underflows is refused" with scenarios {
+  source = each(
+    down_and_up("1e-200 1e-200 1e-200", "1e200 1e200 1e200"),
+    down_and_up("1e-200 1e-200 1", "1e200 1e200 1"),
+    down_and_up("1e-200 1e-200 1e-200", "1 1 1"),
+    "a = scale 1e-400 1e-400 1\ne = euler zyx 10 0 0\nc = compose e a",
+  )
+  with_tool(() => {
+    write_file("tiny", source)
+    for command in ["list tiny", "show tiny", "run tiny -- true"] {
+      expect is_refused_for_underflow(command)
+    }
+  })
+}
+
+test "a scale of 0, or a single one of 1e-200, is accepted" with scenarios {
+  expected = """
+    MUTANT            DIFFERENCE  CHANGED STEP
+    2-swap-order      none        turn = euler xyz 0 0 10
+    2-transpose       3.47e-201   turn = euler xyz 0 0 -10
+    2-negate-angle-1  3.47e-201   turn = euler zyx -10 0 0
+    2-negate-angle-2  none        turn = euler zyx 10 0 0
+    2-negate-angle-3  none        turn = euler zyx 10 0 0
+    3-swap-order      none        all = compose flat turn
+
+    6 mutants, 4 equivalent
+
+    """
+  with_tool(() => {
+    write_file(
+      "flat",
+      "flat = scale 1e-200 1e-200 0\nturn = euler zyx 10 0 0\nall = compose turn flat",
+    )
+    expect run_command("list flat") == CommandResult { stdout: expected }
+  })
+}
