@@ -1,5 +1,7 @@
 // These tests run the real main on a simulated machine.
 import server/scenarios { CommandResult, run_command, write_file }
+import ./model
+import ./samples { Sample }
 
 const turret: [u8] = embed "../examples/turret.pipeline"
 
@@ -141,5 +143,56 @@ test "a scale of 0, or a single one of 1e-200, is accepted" with scenarios {
       "flat = scale 1e-200 1e-200 0\nturn = euler zyx 10 0 0\nall = compose turn flat",
     )
     expect run_command("list flat") == CommandResult { stdout: expected }
+  })
+}
+
+type Digits = Int where 0 <= it <= 420
+type Factor = zero | one | tiny
+
+// A scale whose tiny factors have `digits` zeros.
+data Shrink { factors: [Factor; 3], digits: Digits }
+
+fn Shrink.action(self, is_tame: Bool) -> Text {
+  numbers = @factors.map(factor => match factor {
+    :zero => "0"
+    :tiny if not is_tame => "1e-{@digits}"
+    else => "1"
+  })
+
+  "scale {numbers.join(" ")}"
+}
+
+// Has one scale before the sample, and two after it. If `is_tame`, their tiny factors are 1.
+fn shrunk(sample: Sample, shrinks: [Shrink; 3], is_tame: Bool) -> Text {
+  """
+    {sample.source()}
+    first = {shrinks[0].action(is_tame)}
+    second = {shrinks[1].action(is_tame)}
+    third = {shrinks[2].action(is_tame)}
+    start = compose first all{sample.additions.size}
+    end = compose second third
+    whole = compose start end
+    """
+}
+
+// A scale at either end multiplies whole rows or columns of the matrix. However small its factors
+// are, a mistake in the sample changes the same entries as it would if they were 1.
+test "however far a pipeline is shrunk, it's refused or keeps its verdicts" (
+  sample: Sample,
+  shrinks: [Shrink; 3],
+) with scenarios {
+  tame = parser.parse(shrunk(sample, shrinks, is_tame: true))
+  with_tool(() => {
+    write_file("shrunk", shrunk(sample, shrinks, is_tame: false))
+    if shrinks.sum(shrink => shrink.digits) > 200 and is_refused_for_underflow("list shrunk") {
+      return
+    }
+
+    rows = run_command("list shrunk").stdout.lines()
+    for index, id in mutation.ids(parser.parse(sample.source())) {
+      expect rows[index + 1].words().list() is [label, difference, ..]
+        and label == id.label()
+        and (difference == "none") == model.moves_alike(tame, mutation.apply(tame, id))
+    }
   })
 }
