@@ -13,9 +13,6 @@
 - **Should a small entry be judged apart from the large ones?** The limit on rounding goes by the
   largest. So beside an entry of 1e15, a change of 1 in another may count as equal, if a later
   rotation's errors could explain it.
-- **Should a pipeline that underflows be refused?** Here it isn't. A number or a product under about
-  1e-324 becomes 0, as it would in the user's code. If that wipes out the matrix, every mutant is
-  equivalent, even where a later step would have scaled it back up.
 - **What if a mutant is lost in rounding, and the original isn't?** Rules 1 and 2 then can't both be
   kept for sure. Its own errors may explain no more than the limit on rounding (see below).
   Past that it counts as a real change, since a test can see the difference in its matrix.
@@ -33,6 +30,7 @@
 6. No more tests run at once than I asked for, and none is left running when the tool ends.
 7. If my test fails on a mutant and then passes on it alone, I get no score.
 8. The extra run never changes a verdict or a count in a report.
+9. Underflow never hides a real change in a pipeline that's accepted.
 
 ## Other rules
 - The score is rounded down to a tenth of a percent. If no mutant changes the transform, there's no
@@ -51,6 +49,9 @@
   gets its pipeline refused.
 - A mutant whose matrix overflows isn't equivalent. It's tested with `Infinity` or `NaN` in
   `MUTANT_MATRIX`.
+- A mutant that underflows, and still differs from the original, is a real change. `show` only looks
+  for underflow in the original.
+- A pipeline that underflows is refused for that, even if it also overflows or is lost in rounding.
 - A quaternion of four zeros is refused, with or without `normalize`.
 - A step's name has only ASCII letters, digits and `_`, and no two steps share one.
 - The test has no input and its output is dropped, except that up to its last 20 lines are shown if

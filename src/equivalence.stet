@@ -230,19 +230,11 @@ fn rotation_floors(rotation: Matrix, at_least: F64) -> Matrix {
 }
 
 // Returns a floor that covers the digits that a rotation's numbers lost when they were read. It's
-// only over 1 for an angle of many turns, which gets an error in its 14th digit, or for a
-// quaternion below the smallest normal float.
+// only over 1 for an angle of many turns, which gets an error in its 14th digit.
 fn reading_floor(action: Action) -> F64 {
-  match action {
-    :euler(euler) => {
-      [a, b, c] = euler.degrees
-      vec3(a, b, c).max_abs_component().to_radians() / 100.0
-    }
-    :quat(quat) if quat.is_normalized => {
-      F64.smallest_normal() / max(quat.vector.max_abs_component(), quat.w.abs())
-    }
-    else => 0.0
-  }
+  :euler(euler) = action else return 0.0
+  [a, b, c] = euler.degrees
+  vec3(a, b, c).max_abs_component().to_radians() / 100.0
 }
 
 fn perturb_vector(exact: Vector, floors: Vector, edit rng: random.Rng) -> Vector {

@@ -91,11 +91,13 @@ test "the length of a quaternion that's normalized isn't a difference" (
   exponent: Exponent,
 ) {
   step = "a = quat {parts[0]}E {parts[1]}E {parts[2]}E 7.3E normalize"
-  expect_same_rotation(
-    step.replace("E", ""),
-    step.replace("E", "e{exponent}"),
-    is_extreme: exponent < -315,
-  )
+  written = step.replace("E", "e{exponent}")
+  smallest = parts.map(part => Int(part).abs()).filter(size => size > 0).min() else 8
+  if exponent < -308 or (exponent == -308 and smallest < 3) {
+    expect parser.parse(written) fails :on_line(1, :tiny_number(_))
+  } else {
+    expect_same_rotation(step.replace("E", ""), written, is_extreme: false)
+  }
 }
 
 test "an entry where a long quaternion's products cancel has the error of those products" {

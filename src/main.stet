@@ -5,7 +5,7 @@ import io
 import sockets
 import system
 import ./equivalence
-import ./mutants
+import ./mutants { Mutant }
 import ./mutation
 import ./parser
 import ./pipeline { Pipeline }
@@ -13,6 +13,7 @@ import ./report
 import ./runner
 import ./scoring { Finding }
 import ./transform
+import ./underflow
 
 // Finds out whether your tests would catch mistakes in a 3D transform pipeline.
 type Command =
@@ -53,15 +54,29 @@ fn no_results(message: Str, details: Str = "") -> Failure {
 }
 
 fn load(file: Path) -> Pipeline {
-  claim if succeeds { equivalence.estimate(result).flaw() is none }
+  claim if succeeds {
+    equivalence.estimate(result).flaw() is none and not underflow.occurs_in(result)
+  }
 
   source = io.read_text(file) catch e { fail bad_input(e.unquoted()) }
   original = parser.parse(source) catch e { fail bad_input("{file.display()}: {e.message()}") }
+  if underflow.occurs_in(original) {
+    fail bad_input("{file.display()}: the transform underflows, which could hide a change")
+  }
+
   if equivalence.estimate(original).flaw() is some(flaw) {
     fail bad_input("{file.display()}: {flaw.message}")
   }
 
   original
+}
+
+fn mutants_of(original: Pipeline) -> List<Mutant> {
+  proved require equivalence.estimate(original).flaw() is none, not underflow.occurs_in(original)
+
+  mutants.generate(original) catch e {
+    fail bad_input("the mutant {e.id.label()} underflows, which could hide a change")
+  }
 }
 
 fn print(text: Str) {
@@ -102,11 +117,11 @@ fn explain(error: runner.Error, plan: runner.Plan) -> Failure {
 
 // A signal cancels the tests, so that they're stopped and the temporary folder is removed.
 fn test_until_signal(original: Pipeline, plan: runner.Plan) -> List<Finding> {
-  proved require equivalence.estimate(original).flaw() is none
+  proved require equivalence.estimate(original).flaw() is none, not underflow.occurs_in(original)
   claim if succeeds { runner.are_findings_of(result, mutants.generate(original)) }
 
   // This never waits, so it wouldn't notice a signal that was being caught.
-  all = mutants.generate(original)
+  all = mutants_of(original)
   (findings, received) = sockets.until_signal([:int, :term, :hup, :quit], 5s, () => {
     runner.test_mutants(original, all, plan)
   }) catch e {
@@ -123,7 +138,7 @@ fn test_until_signal(original: Pipeline, plan: runner.Plan) -> List<Finding> {
 
 // Returns the exit code.
 fn run(original: Pipeline, plan: runner.Plan) -> u8 {
-  proved require equivalence.estimate(original).flaw() is none
+  proved require equivalence.estimate(original).flaw() is none, not underflow.occurs_in(original)
 
   findings = test_until_signal(original, plan)
   print(report.results(findings))
@@ -142,7 +157,7 @@ fn execute(command: Command) -> u8 {
       jobs = options.jobs else cores.count()
       return run(load(file.path()), runner.Plan { command: words, jobs, timeout: options.timeout })
     }
-    :list(file) => print(report.listing(mutants.generate(load(file.path()))))
+    :list(file) => print(report.listing(mutants_of(load(file.path()))))
     :show(file, id, options) => show(load(file.path()), id, options)
   }
 

@@ -196,3 +196,16 @@ test "however far a pipeline is shrunk, it's refused or keeps its verdicts" (
     }
   })
 }
+
+test "a mutant whose underflow could hide a change stops list and run" with scenarios {
+  with_tool(() => {
+    write_file(
+      "thin",
+      "e = euler zxz 45 0 45\ns = scale 1e-200 0 0\na = compose s e\nb = compose a s",
+    )
+    for command in ["list thin", "run thin -- true"] {
+      expect run_command(command)
+        == refusal("the mutant 1-negate-angle-1 underflows, which could hide a change")
+    }
+  })
+}

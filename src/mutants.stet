@@ -4,6 +4,7 @@ import ./equivalence { Estimate }
 import ./mutation { Id }
 import ./pipeline { Pipeline }
 import ./transform { Transform }
+import ./underflow
 
 // This doesn't keep the mutated pipeline, since all of those would take memory in proportion to the
 // square of the number of steps. `mutation.apply` makes it again.
@@ -33,16 +34,30 @@ spec fn is_judged_fairly(mutant: Mutant, original: Transform, mutated: Transform
   }
 }
 
+// A mutant underflows and then looks the same as the original, so it may or may not be a change.
+pub data HiddenByUnderflow { id: Id }
+
 pub fn generate(original: Pipeline) -> List<Mutant> {
-  proved require equivalence.estimate(original).flaw() is none
-  claim result.map(mutant => mutant.id) == mutation.ids(original)
-  claim every mutant in result {
-    mutated = mutation.apply(original, mutant.id)
-    is_judged_fairly(mutant, transform.of_pipeline(original), transform.of_pipeline(mutated))
+  proved require equivalence.estimate(original).flaw() is none, not underflow.occurs_in(original)
+  claim if succeeds { result.map(mutant => mutant.id) == mutation.ids(original) }
+  claim if succeeds {
+    every mutant in result {
+      mutated = mutation.apply(original, mutant.id)
+      is_judged_fairly(mutant, transform.of_pipeline(original), transform.of_pipeline(mutated))
+    }
   }
 
-  claim every mutant in result {
-    if mutant.id.operator is :negate_quaternion { mutant.is_equivalent }
+  claim if succeeds {
+    every mutant in result {
+      if mutant.id.operator is :negate_quaternion { mutant.is_equivalent }
+    }
+  }
+
+  // No mutant is called equivalent on the strength of a matrix that underflowed.
+  claim if succeeds {
+    every mutant in result {
+      if mutant.is_equivalent { not underflow.occurs_in(mutation.apply(original, mutant.id)) }
+    }
   }
 
   reference = equivalence.estimate(original)
@@ -53,13 +68,17 @@ pub fn generate(original: Pipeline) -> List<Mutant> {
 fn compare(original: Pipeline, id: Id, reference: Estimate) -> Mutant {
   proved require mutation.has_mutant(original, id), reference.flaw() is none
   proved require identical(reference.value, transform.of_pipeline(original))
-  claim result.id == id
-  claim is_judged_fairly(
-    result,
-    reference.value,
-    transform.of_pipeline(mutation.apply(original, id)),
-  )
-  claim if id.operator is :negate_quaternion { result.is_equivalent }
+  claim if succeeds { result.id == id }
+  claim if succeeds {
+    is_judged_fairly(result, reference.value, transform.of_pipeline(mutation.apply(original, id)))
+  }
+
+  claim if succeeds and id.operator is :negate_quaternion { result.is_equivalent }
+  claim if succeeds and result.is_equivalent {
+    not underflow.occurs_in(mutation.apply(original, id))
+  }
+
+  claim if fails { underflow.occurs_in(mutation.apply(original, id)) }
 
   mutated = mutation.apply(original, id)
   estimate = equivalence.estimate(mutated)
@@ -68,10 +87,12 @@ fn compare(original: Pipeline, id: Id, reference: Estimate) -> Mutant {
     transform.negation_is_ignored(original.steps, mutated.steps, id.position, last)
   }
 
+  is_equivalent = equivalence.are_equivalent(reference, estimate)
+  if is_equivalent and underflow.occurs_in(mutated) { fail HiddenByUnderflow { id } }
   Mutant {
     id,
     changed_line: mutated.line(id.position),
     difference: equivalence.difference(reference.value, estimate.value),
-    is_equivalent: equivalence.are_equivalent(reference, estimate),
+    is_equivalent,
   }
 }

@@ -10,8 +10,18 @@ fn changing(source: Str) -> List<Text> {
   generate(parser.parse(source)).filter(m => not m.is_equivalent).map(m => m.id.label())
 }
 
+fn is_refused(source: Str) -> Bool {
+  original = parser.parse(source) catch :on_line(_, :tiny_number(_)) { return true }
+  if underflow.occurs_in(original) or equivalence.estimate(original).flaw() is not none {
+    return true
+  }
+
+  _ = generate(original) catch HiddenByUnderflow(_) { return true }
+  false
+}
+
 fn verdict_on(label: Str, source: Str) -> Text {
-  if equivalence.estimate(parser.parse(source)).flaw() is not none { return "refused" }
+  if is_refused(source) { return "refused" }
   if changing(source).has(label) { "changed" } else { "equivalent" }
 }
 
@@ -49,7 +59,7 @@ test "the digits that a number loses when it's read aren't a difference" {
   // Ten thousand whole turns do nothing, and so does their transpose.
   expect verdict_on("1-transpose", "e = euler zxz 3600030.1 0 -30.1") == "equivalent"
   expect verdict_on("1-transpose", "e = euler zxz 1e23 0 -280") == "refused"
-  expect commute("quat 1e-315 3e-315 0 1e-315 normalize", "quat 1 3 0 2 normalize")
+  expect commute("quat 3e-308 9e-308 0 3e-308 normalize", "quat 1 3 0 2 normalize")
 }
 
 test "what a later step hides is equivalent" {
@@ -210,6 +220,7 @@ test "rotations about one axis commute, at any scale" (
     size = scale {size} {size} {size}
     all = compose turn size
     """
+  if exponent < -100 and is_refused(source) { return }  // The size is under 1e-264.
   found = equivalents(source)
   expect found.has("3-swap-order") and found.has("5-swap-order")
 }
@@ -226,4 +237,24 @@ test "a mutant is equivalent just when it moves points as the original does" (sa
   for mutant in generate(original) {
     expect mutant.is_equivalent == model.moves_alike(original, mutation.apply(original, mutant.id))
   }
+}
+
+test "a mutant that underflows gets its pipeline refused, if it then looks equivalent" {
+  // The original leaves exactly nothing along x. With one angle negated, it leaves 1e-400.
+  source = """
+    turn = euler zxz 45 0 45
+    thin = scale 1e-200 0 0
+    turned = compose thin turn
+    all = compose turned thin
+    """
+  expect not underflow.occurs_in(parser.parse(source))
+  expect equivalents(source) fails HiddenByUnderflow { .. }
+  expect verdict_on("1-negate-angle-1", source.replace("1e-200", "1e-100")) == "changed"
+}
+
+test "a mutant that underflows is still a change, if it looks like one" {
+  // Without its normalization, this turn shrinks x and y, and it's used 4,096 times.
+  expect verdict_on("1-drop-normalization", squared("q = quat 0 0 0.5 0.5 normalize", 12))
+    == "changed"
+  expect not commute("scale 1e-200 1 1", "translate 1e-200 0 0")
 }

@@ -2,6 +2,7 @@
 import vectors { vec3 }
 import extra/space
 import ./pipeline { Action, Euler, Pipeline, Quaternion, Step, Vector }
+import ./underflow
 
 pub type Problem =
   | not_a_step
@@ -10,6 +11,7 @@ pub type Problem =
   | unknown_action(Text)
   | wrong_operands(usage: Text)
   | bad_number(Text)
+  | tiny_number(Text)
   | zero_quaternion
   | bad_order(Text)
   | unknown_step(Text)
@@ -25,6 +27,7 @@ fn Problem.message(self) -> Text {
     :unknown_action(word) => "'{word}' isn't scale, quat, euler, translate or compose"
     :wrong_operands(usage) => "expected {usage}"
     :bad_number(word) => "'{word}' isn't a finite number"
+    :tiny_number(word) => "'{word}' underflows, since it's too small to hold"
     :zero_quaternion => "a quaternion of four zeros isn't a rotation"
     :bad_order(word) => "'{word}' isn't an order of axes, such as zyx or zxz"
     :unknown_step(name) => "no earlier step is named '{name}'"
@@ -115,7 +118,14 @@ fn parse_vector(x: Str, y: Str, z: Str) -> Vector {
   vec3(parse_number(x), parse_number(y), parse_number(z))
 }
 
-fn parse_number(word: Str) -> F64 { word.to_float() else fail Problem.bad_number(word) }
+fn parse_number(word: Str) -> F64 {
+  number = word.to_float() else fail Problem.bad_number(word)
+
+  // 1e-400 is read as 0, so only its digits tell it from a real 0.
+  is_zero = not word.lower_ascii().cut('e').0.bytes.any(byte => byte is '1'..='9')
+  if underflow.is_too_small(number) and not is_zero { fail Problem.tiny_number(word) }
+  number
+}
 
 fn find_step(name: Str, positions: Map<Text, Size>) -> Size {
   positions.get(name) else fail Problem.unknown_step(name)

@@ -45,6 +45,13 @@ pub fn evaluate(pipeline: Pipeline) -> Transform {
   evaluate_with(pipeline, (_, exact) => exact)
 }
 
+// Returns the transform of each step.
+pub fn evaluate_steps(pipeline: Pipeline) -> List<Transform> {
+  var transforms = List<Transform>()
+  for step in pipeline.steps { transforms.push(of_action(step.action, transforms)) }
+  transforms
+}
+
 // `adjust` may change each step's transform before a later step uses it.
 pub fn evaluate_with(pipeline: Pipeline, adjust: fn(Action, Transform) -> Transform) -> Transform {
   spec is_plain = every action: Action {
