@@ -62,6 +62,15 @@ test "show prints the mutant that has an id" with scenarios {
   })
 }
 
+test "show takes the id `original`" with scenarios {
+  with_tool(() => {
+    expect run_command("show turret original") == run_command("show turret")
+    write_file("moved", "size = scale 2 3 4\nmove = translate 1 0 -5\nall = compose move size\n")
+    expect run_command("show moved original --matrix")
+      == CommandResult { stdout: "2 0 0 2 0 3 0 0 0 0 4 -20 0 0 0 1\n" }
+  })
+}
+
 test "a pipeline that's lost in rounding errors is refused" with scenarios {
   var source = "turn0 = euler zyx 10 20 30\n"
   for index in 0..40 {
