@@ -104,6 +104,12 @@ fn fake_test(program: Str) -> u8 {
       if behavior == "hangs" { _ = tasks.sleep(2.5s) }
       if behavior == "rejects" { 1 } else { 0 }
     }
+    "notes" => {
+      source = io.read_text("{Env.args()[0]}") catch _ { return 9 }
+      Watcher.begin("{id} {variable("MUTANT_MATRIX")}\n{source}")
+      Watcher.end()
+      0
+    }
     "stubborn" => {
       // This notes SIGTERM, and carries on until it's killed.
       if Env.args().any(argument => argument == id) {
@@ -334,6 +340,21 @@ test "the smallest change that failed is tried alone, and a pass there leaves no
         == if behaviors[index % 5].1 == :passes { passed_alone(labels[index]) } else { plain }
     } else {
       expect Watcher.ids.size == labels.size and result == plain
+    }
+  })
+}
+
+test "show takes any id that a test is given, and prints that test's file and matrix" (
+  sample: Sample,
+) with scenarios {
+  with_tool(() => {
+    scenarios.write_file("sample", sample.source())
+    _ = run_command(`run sample -- notes {}`)
+    expect Watcher.ids.size == 1 + mutation.ids(parser.parse(sample.source())).size
+    for given in copy Watcher.ids {
+      id = given.cut(' ').0
+      matrix = run_command("show sample {id} --matrix").stdout
+      expect given == "{id} {matrix}{run_command("show sample {id}").stdout}"
     }
   })
 }
