@@ -90,7 +90,12 @@ fn find_mutant(original: Pipeline, label: Str) -> Pipeline {
 }
 
 fn show(original: Pipeline, id: Text?, options: ShowOptions) {
-  shown = if id is some(label) { find_mutant(original, label) } else { original }
+  shown = if id is some(label) and label != mutation.original_label {
+    find_mutant(original, label)
+  } else {
+    original
+  }
+
   if options.matrix {
     print("{transform.matrix_text(transform.evaluate(shown))}\n")
   } else {

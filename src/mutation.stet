@@ -19,6 +19,9 @@ pub data Id { position: Size, operator: Operator }
 // Returns the id as users see it, such as 2-transpose, where steps count from 1.
 pub fn Id.label(self) -> Text { "{@position + 1}-{@operator.label}" }
 
+// This stands in for an id where nothing is mutated.
+pub const original_label = "original"
+
 // `show` finds a mutant by its label, and `run` names its file by it.
 pub proof fn labels_differ(a: Id, b: Id) {
   require a != b

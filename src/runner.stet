@@ -98,7 +98,7 @@ fn check_original(edit running: Running, original: Pipeline, plan: Plan, folder:
   }
 
   var output = List<u8>()
-  start(edit running, 0, "original", original, plan, folder, output: :pipe)
+  start(edit running, 0, mutation.original_label, original, plan, folder, output: :pipe)
   loop {
     event = next_event(edit running, forever) else continue
     match event {
