@@ -47,6 +47,12 @@ expect_exit 1 "$PROGRAM" run turn.pipeline -- \
   sh -c '[ "$1" = "$MUTANT_FILE" ] && [ "$("$PROGRAM" show "$1" --matrix)" = "$MUTANT_MATRIX" ]' sh {}
 expect_text out '3 mutants: 0 killed, 2 survived, 1 equivalent, 0 timed out'
 
+# A test that changes folder still finds its file, even if $TMPDIR is relative.
+mkdir sub
+expect_exit 1 env TMPDIR=temp "$PROGRAM" run turn.pipeline -- \
+  sh -c 'cd sub && cat "$MUTANT_FILE" "$1"' sh {}
+expect_text out '3 mutants: 0 killed, 2 survived, 1 equivalent, 0 timed out'
+
 expect_exit 0 "$PROGRAM" run turn.pipeline -- cmp turn.pipeline {}
 expect_text out 'score: 2/2 (100.0%)'
 expect_text out 'equivalent mutants: 1-negate-quaternion'
