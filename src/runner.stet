@@ -228,7 +228,7 @@ fn start(
 
   file = file_of(label, folder)
   io.save(file, tested.source(), durable: false)
-  path = exec.path_argument(file)
+  path = absolute_path(file)
   options = exec.Start {
     output,
     error: :same_as_output,
@@ -251,6 +251,13 @@ fn start(
 }
 
 fn file_of(label: Str, folder: Path) -> Path { "{folder}/{label}.pipeline" }
+
+// $TMPDIR may be relative, and a test may change folder. A path that's already absolute keeps its
+// links, so that it still begins with $TMPDIR.
+fn absolute_path(file: Path) -> Text {
+  path = exec.path_argument(file)
+  if path.starts_with("/") { path } else { io.real_path(file) }
+}
 
 // Stops the tests whose time is up, even if `patience` is 0s. Returns none if there's no event by
 // the end of that time.
