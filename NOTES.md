@@ -1,23 +1,7 @@
 # Notes
 
 ## Open questions about the spec
-- **Does a timeout count as a kill?** The spec gives only the score's denominator. Here a timeout
-  is in the denominator and not in the numerator, so a busy machine can't raise the score.
-- **Is the test run on equivalent mutants?** The spec says "each mutant", so it is. They stay
-  equivalent whatever it does, and the report names those that it didn't pass on.
-- **How equal is "equals"?** Floating point makes exact equality useless, so transforms are equal if
-  an error in the 12th digit of each step could explain their difference. Dropping the normalization
-  of `0 0 0.7071 0.7071` is therefore a real change, though a small one.
-- **Should a pipeline whose translation is lost in rounding be refused?** Here it is, as after a move
-  of about 1e11 times the model's size there and back. To accept it would risk rule 1 or rule 2.
-- **Should a small entry be judged apart from the large ones?** The limit on rounding goes by the
-  largest. So beside an entry of 1e15, a change of 1 in another may count as equal, if a later
-  rotation's errors could explain it.
-- **What if a mutant is lost in rounding, and the original isn't?** Rules 1 and 2 then can't both be
-  kept for sure. Its own errors may explain no more than the limit on rounding (see below).
-  Past that it counts as a real change, since a test can see the difference in its matrix.
-- **What does a quaternion do without its normalization?** Libraries differ. Here it goes through
-  the usual matrix formula, with `1 - 2(y² + z²)` on the diagonal, as in glam, Eigen and three.js.
+None.
 
 ## Rules that must always hold
 1. A mutant with the same transform as my pipeline is called equivalent, and never a survivor.
@@ -35,6 +19,12 @@
 ## Other rules
 - The score is rounded down to a tenth of a percent. If no mutant changes the transform, there's no
   score, and the exit code is 0.
+- A timeout isn't a kill. It's in the score's denominator and not in its numerator, so a busy machine
+  can't raise the score.
+- The test is run on equivalent mutants too. They stay equivalent whatever it does, and the report
+  names those that it didn't pass on.
+- Transforms are equal if an error in the 12th digit of each step could explain their difference.
+  Dropping the normalization of `0 0 0.7071 0.7071` is therefore a real change, though a small one.
 - Equivalence is judged on the whole pipeline's transform, so a change that a later step hides is
   equivalent.
 - Operators don't look at a step's numbers. Negating an angle of 0 still makes a mutant, which is
@@ -42,9 +32,13 @@
 - The limit on rounding is 0.1% of the original's largest entry, or 0.001 if that's more. For an entry
   of the 3 by 3 part, only that part's entries count. Each use of a scale that shrinks every axis
   shrinks the 0.001 by its largest factor, unless that's 0. The original's errors and the mutant's
-  may each explain a change of up to that limit.
+  may each explain a change of up to that limit. So beside an entry of 1e15, a change of 1 in another
+  may count as equal, if a later rotation's errors could explain it.
+- A mutant that's lost in rounding is a real change past that limit, since a test can see the
+  difference in its matrix.
 - A pipeline is refused if its transform overflows, or if errors in the 12th digit of its steps could
-  move an entry of its 3 by 3 part past the limit. For the translation, it's the 14th digit.
+  move an entry of its 3 by 3 part past the limit. For the translation, it's the 14th digit, which
+  refuses a move of about 1e11 times the model's size there and back.
 - An angle of over about 16 turns is taken to be uncertain in its 14th digit, so one of 1e13 degrees
   gets its pipeline refused.
 - A mutant whose matrix overflows isn't equivalent. It's tested with `Infinity` or `NaN` in
@@ -52,6 +46,8 @@
 - A mutant that underflows, and still differs from the original, is a real change. `show` only looks
   for underflow in the original.
 - A pipeline that underflows is refused for that, even if it also overflows or is lost in rounding.
+- A quaternion that isn't normalized goes through the usual matrix formula, with `1 - 2(y² + z²)` on
+  the diagonal, as in glam, Eigen and three.js.
 - A quaternion of four zeros is refused, with or without `normalize`.
 - A step's name has only ASCII letters, digits and `_`, and no two steps share one.
 - The test has no input and its output is dropped, except that up to its last 20 lines are shown if
