@@ -197,7 +197,13 @@ test "however far a pipeline is shrunk, it's refused or keeps its verdicts" (
       return
     }
 
-    rows = run_command("list shrunk").stdout.lines()
+    // The first scale shrinks the model but not its moves, whose rounding may then swamp it.
+    result = run_command("list shrunk")
+    is_model_tiny = not shrinks[0].factors.has(:one) and shrinks[0].digits > 5
+    if is_model_tiny and result.stderr.contains("lost in rounding") { return }
+
+    expect result.exit_code == 0
+    rows = result.stdout.lines()
     for index, id in mutation.ids(parser.parse(sample.source())) {
       expect rows[index + 1].words().list() is [label, difference, ..]
         and label == id.label()

@@ -258,3 +258,18 @@ test "a mutant that underflows is still a change, if it looks like one" {
     == "changed"
   expect not commute("scale 1e-200 1 1", "translate 1e-200 0 0")
 }
+
+test "a move that cancels out is lost in rounding beside a tiny model" {
+  source = """
+    size = scale 1e-13 1e-13 0
+    move = translate 2 0 0
+    there = euler zyx 30 0 0
+    back = euler zyx -30 0 0
+    only_y = scale 0 1 0
+    moved = compose size move
+    turned = compose moved there
+    returned = compose turned back
+    all = compose returned only_y
+    """
+  expect equivalence.estimate(parser.parse(source)).flaw() == :unstable
+}
