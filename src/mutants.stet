@@ -60,8 +60,14 @@ pub fn generate(original: Pipeline) -> List<Mutant> {
     }
   }
 
+  claim if fails {
+    any id in mutation.ids(original) { underflow.occurs_in(mutation.apply(original, id)) }
+  }
+
   reference = equivalence.estimate(original)
-  mutation.ids(original).map(id => compare(original, id, reference))
+  var mutants = List<Mutant>()
+  for id in mutation.ids(original) { mutants.push(compare(original, id, reference)) }
+  mutants
 }
 
 // `reference` is the original's estimate.
