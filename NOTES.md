@@ -1,7 +1,10 @@
 # Notes
 
 ## Open questions about the spec
-None.
+1. What if a survivor's shift is within rounding of the tolerance? Rules 10 and 11 can then clash,
+   since a test that works in floats may not see that a point is just past it. For now, a corner is
+   judged as such a test would judge it: by where the two matrices put it, in 64-bit floats. So a tie
+   that floats can't hold exactly, such as a shift of 0.1 with a tolerance of 0.1, may go either way.
 
 ## Rules that must always hold
 1. A mutant with the same transform as my pipeline is called equivalent, and never a survivor.
@@ -15,6 +18,10 @@ None.
 7. If my test fails on a mutant and then passes on it alone, I get no score.
 8. The extra run never changes a verdict or a count in a report.
 9. Underflow never hides a real change in a pipeline that's accepted.
+10. A survivor that moves any point of my box by more than my tolerance is never tolerated.
+11. If I add the printed checks to my test, with that tolerance, it passes on the original and fails
+    on every survivor that wasn't tolerated.
+12. Neither `--box` nor `--tolerance` changes a verdict, a count or the score.
 
 ## Other rules
 - The score is rounded down to a tenth of a percent. If no mutant changes the transform, there's no
@@ -61,3 +68,9 @@ None.
 - SIGINT, SIGTERM, SIGHUP and SIGQUIT interrupt a run, and its temporary files are removed. Any other
   signal that ends the tool, such as SIGKILL, ends the tests too but leaves those files.
 - If any test can't be started, or the tool is interrupted, there's no report.
+- SHIFT comes from the difference of the two matrices, so a long move that they share doesn't hide
+  it. It's 0 if errors in the 14th digit of the original's steps could explain it, or if it's too
+  small for a float.
+- A mutant whose matrix overflows has a SHIFT of `overflow` in any box, and every corner catches it.
+- A corner overflows if any product or partial sum does, as the matrix is applied to it.
+- The numbers of `--box` have no spaces around them.
