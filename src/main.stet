@@ -5,6 +5,7 @@ import io
 import sockets
 import system
 import ./equivalence
+import ./gauges { Gauge }
 import ./mutants { Mutant }
 import ./mutation
 import ./parser
@@ -19,8 +20,9 @@ import ./underflow
 type Command =
   // run a test command on each mutant. It gets $MUTANT_FILE, $MUTANT_MATRIX and $MUTANT_ID, and an
   // argument {} becomes the file. Put -- before the command
-  | run(pipeline: cli.File, command: runner.Words, RunOptions)
-  | list(pipeline: cli.File)  // list the mutants, and how much each changes the transform
+  | run(pipeline: cli.File, command: runner.Words, RunOptions, GaugeOptions)
+  // list the mutants, and how much each changes the transform
+  | list(pipeline: cli.File, GaugeOptions)
   | show(pipeline: cli.File, id: Text?, ShowOptions)  // print a mutant, or with no id the original
 
 type Timeout = Duration where it > 0s, "has to be more than 0s"
@@ -30,12 +32,17 @@ data RunOptions {
   timeout: Timeout = 60s,  // how long each run of the test may take
 }
 
+data GaugeOptions {
+  box: Text?,  // the low and high corners of a box around your model, to show how far it's moved
+}
+
 data ShowOptions {
   matrix: Bool,  // print the 16 numbers of its matrix instead, row by row
 }
 
 Command is cli.Cli {}
 RunOptions is cli.Cli { jobs as "-j --jobs N", timeout as "-t --timeout" }
+GaugeOptions is cli.Cli { box as "--box X0,Y0,Z0,X1,Y1,Z1" }
 
 table Trouble | exit_code: u8 {
   bad_input   | 2
@@ -77,6 +84,11 @@ fn mutants_of(original: Pipeline) -> List<Mutant> {
   mutants.generate(original) catch e {
     fail bad_input("the mutant {e.id.label()} underflows, which could hide a change")
   }
+}
+
+fn gauge_for(original: Pipeline, options: GaugeOptions) -> Gauge? {
+  box = try options.box
+  gauges.read(equivalence.estimate(original), box) catch e { fail bad_input(e.message()) }
 }
 
 fn print(text: Str) {
@@ -142,27 +154,33 @@ fn test_until_signal(original: Pipeline, plan: runner.Plan) -> List<Finding> {
 }
 
 // Returns the exit code.
-fn run(original: Pipeline, plan: runner.Plan) -> u8 {
+fn run(original: Pipeline, plan: runner.Plan, gauge: Gauge?) -> u8 {
   proved require equivalence.estimate(original).flaw() is none, not underflow.occurs_in(original)
 
   findings = test_until_signal(original, plan)
-  print(report.results(findings))
+  print(report.results(findings, gauge))
   scoring.exit_code(findings)
 }
 
 fn execute(command: Command) -> u8 {
-  claim if succeeds and command is :run(_, _, _) {
+  claim if succeeds and command is :run(_, _, _, _) {
     any test_until_signal(_, _) returned findings {
       result == if scoring.are_all_caught(findings) { 0 } else { 1 }
     }
   }
 
   match command {
-    :run(file, words, options) => {
+    :run(file, words, options, gauge_options) => {
+      original = load(file.path())
       jobs = options.jobs else cores.count()
-      return run(load(file.path()), runner.Plan { command: words, jobs, timeout: options.timeout })
+      plan = runner.Plan { command: words, jobs, timeout: options.timeout }
+      return run(original, plan, gauge_for(original, gauge_options))
     }
-    :list(file) => print(report.listing(mutants_of(load(file.path()))))
+    :list(file, gauge_options) => {
+      original = load(file.path())
+      gauge = gauge_for(original, gauge_options)
+      print(report.listing(mutants_of(original), gauge))
+    }
     :show(file, id, options) => show(load(file.path()), id, options)
   }
 

@@ -224,3 +224,27 @@ test "a mutant whose underflow could hide a change stops list and run" with scen
     }
   })
 }
+
+test "list --box shows how far each mutant moves the model" with scenarios {
+  expected = """
+    MUTANT                DIFFERENCE  SHIFT  CHANGED STEP
+    2-transpose           2.82        2.83   pitch = quat -1 0 0 4 normalize
+    2-negate-quaternion   none        none   pitch = quat -1 0 0 -4 normalize
+    2-drop-normalization  22.6        23.4   pitch = quat 1 0 0 4
+    3-swap-order          none        none   yaw = euler zxy 0 0 30
+    3-transpose           2.65        2.81   yaw = euler zxy 0 0 -30
+    3-negate-angle-1      2.65        2.81   yaw = euler yxz -30 0 0
+    3-negate-angle-2      none        none   yaw = euler yxz 30 0 0
+    3-negate-angle-3      none        none   yaw = euler yxz 30 0 0
+    5-swap-order          0.235       0.387  aim = compose yaw pitch
+    6-swap-order          1           1.47   barrel = compose aim size
+    7-swap-order          7.29        12.5   world = compose mount barrel
+
+    11 mutants, 4 equivalent
+
+    """
+  with_tool(() => {
+    expect run_command("list turret --box -0.5,-0.25,0,0.5,0.25,1")
+      == CommandResult { stdout: expected }
+  })
+}

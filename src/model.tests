@@ -21,6 +21,10 @@ pub fn moves_alike(a: Pipeline, b: Pipeline) -> Bool {
   corners.all(corner => (moved(a, corner) - moved(b, corner)).length() < 1e-7)
 }
 
+pub fn distance_at(point: Vector, a: Pipeline, b: Pipeline) -> F64 {
+  (moved(a, point) - moved(b, point)).length()
+}
+
 fn moved_by_step(pipeline: Pipeline, position: Int, point: Vector) -> Vector {
   match pipeline.steps[position].action {
     :scale(factors) => point.times(factors)

@@ -8,12 +8,21 @@ import ./underflow
 
 // This doesn't keep the mutated pipeline, since all of those would take memory in proportion to the
 // square of the number of steps. `mutation.apply` makes it again.
-pub data Mutant { id: Id, changed_line: Text, difference: F64, is_equivalent: Bool }
+pub data Mutant {
+  id: Id,
+  changed_line: Text,
+  matrix: Transform,
+  difference: F64,
+  is_equivalent: Bool,
+}
 
-pub fn Mutant.difference_text(self) -> Text {
+pub fn Mutant.difference_text(self) -> Text { @change_text(@difference) }
+
+// Words a measure of how much this mutant changes the transform.
+pub fn Mutant.change_text(self, amount: F64) -> Text {
   if @is_equivalent { return "none" }
-  if not @difference.is_finite() { return "overflow" }
-  printf.format_double(@difference, 'g', 3)
+  if not amount.is_finite() { return "overflow" }
+  printf.format_double(amount, 'g', 3)
 }
 
 // Orders mutants by their differences as they're printed, so that rounding doesn't break a tie.
@@ -53,6 +62,12 @@ pub fn generate(original: Pipeline) -> List<Mutant> {
     }
   }
 
+  claim if succeeds {
+    every mutant in result {
+      identical(mutant.matrix, transform.of_pipeline(mutation.apply(original, mutant.id)))
+    }
+  }
+
   // No mutant is called equivalent on the strength of a matrix that underflowed.
   claim if succeeds {
     every mutant in result {
@@ -76,6 +91,10 @@ fn compare(original: Pipeline, id: Id, reference: Estimate) -> Mutant {
   proved require identical(reference.value, transform.of_pipeline(original))
   claim if succeeds { result.id == id }
   claim if succeeds {
+    identical(result.matrix, transform.of_pipeline(mutation.apply(original, id)))
+  }
+
+  claim if succeeds {
     is_judged_fairly(result, reference.value, transform.of_pipeline(mutation.apply(original, id)))
   }
 
@@ -98,6 +117,7 @@ fn compare(original: Pipeline, id: Id, reference: Estimate) -> Mutant {
   Mutant {
     id,
     changed_line: mutated.line(id.position),
+    matrix: estimate.value,
     difference: equivalence.difference(reference.value, estimate.value),
     is_equivalent,
   }

@@ -19,7 +19,7 @@ pub type Problem =
 
 pub type Error = no_steps | on_line(number: Int, Problem)
 
-fn Problem.message(self) -> Text {
+pub fn Problem.message(self) -> Text {
   match self {
     :not_a_step => "expected NAME = ACTION, as in: size = scale 1 1 3"
     :bad_name(name) => "'{name}' isn't a name, which has only ASCII letters, digits and _"
@@ -118,7 +118,7 @@ fn parse_vector(x: Str, y: Str, z: Str) -> Vector {
   vec3(parse_number(x), parse_number(y), parse_number(z))
 }
 
-fn parse_number(word: Str) -> F64 {
+pub fn parse_number(word: Str) -> F64 {
   number = word.to_float() else fail Problem.bad_number(word)
 
   // 1e-400 is read as 0, so only its digits tell it from a real 0.

@@ -45,4 +45,4 @@ pub fn Pipeline.source(self) -> Text {
   source
 }
 
-fn vector_text(vector: Vector) -> Text { "{vector.x} {vector.y} {vector.z}" }
+pub fn vector_text(vector: Vector) -> Text { "{vector.x} {vector.y} {vector.z}" }

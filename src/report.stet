@@ -1,27 +1,38 @@
 // Words what the tool has found.
 import unicode
+import ./gauges { Gauge }
 import ./mutants { Mutant }
 import ./scoring { Finding, Score }
 
-pub fn listing(mutants: [Mutant]) -> Text {
-  var rows: List<List<Text>> = [["MUTANT", "DIFFERENCE", "CHANGED STEP"]]
-  for mutant in mutants {
-    rows.push([mutant.id.label(), mutant.difference_text(), mutant.changed_line])
-  }
+pub fn listing(mutants: [Mutant], gauge: Gauge? = none) -> Text {
+  var rows: List<List<Text>> = [["MUTANT"] + change_headings(gauge)]
+  for mutant in mutants { rows.push([mutant.id.label()] + change_cells(mutant, gauge)) }
 
   equivalent = mutants.count(mutant => mutant.is_equivalent)
   "{unicode.format_table(rows, [])}\n{count_text(mutants.size)}, {equivalent} equivalent\n"
 }
 
-pub fn results(findings: [Finding]) -> Text {
-  var rows: List<List<Text>> = [["MUTANT", "VERDICT", "DIFFERENCE", "CHANGED STEP"]]
+pub fn results(findings: [Finding], gauge: Gauge? = none) -> Text {
+  var rows: List<List<Text>> = [["MUTANT", "VERDICT"] + change_headings(gauge)]
   for finding in findings {
     mutant = finding.mutant
-    verdict = finding.verdict().label
-    rows.push([mutant.id.label(), verdict, mutant.difference_text(), mutant.changed_line])
+    rows.push([mutant.id.label(), finding.verdict().label] + change_cells(mutant, gauge))
   }
 
   "{unicode.format_table(rows, [])}\n{warning(findings)}{summary(findings)}"
+}
+
+fn change_headings(gauge: Gauge?) -> List<Text> {
+  if gauge is none {
+    ["DIFFERENCE", "CHANGED STEP"]
+  } else {
+    ["DIFFERENCE", "SHIFT", "CHANGED STEP"]
+  }
+}
+
+fn change_cells(mutant: Mutant, gauge: Gauge?) -> List<Text> {
+  box = gauge else return [mutant.difference_text(), mutant.changed_line]
+  [mutant.difference_text(), mutant.change_text(box.shift(mutant)), mutant.changed_line]
 }
 
 // A test that rejects the original's own transform may be killing other mutants for no good reason.

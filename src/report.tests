@@ -1,10 +1,17 @@
 import ./mutation { Id }
 import ./scoring { Outcome }
+import ./transform { Transform }
 
 fn finding(step: Size, outcome: Outcome, is_equivalent: Bool = false) -> Finding {
   id = Id { position: step, operator: :transpose }
   Finding {
-    mutant: Mutant { id, changed_line: "q = quat", difference: 0.5, is_equivalent },
+    mutant: Mutant {
+      id,
+      changed_line: "q = quat",
+      matrix: Transform.identity(),
+      difference: 0.5,
+      is_equivalent,
+    },
     outcome,
   }
 }

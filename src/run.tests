@@ -445,3 +445,35 @@ test "there's no report if the mutants can't be saved" with scenarios {
     expect result.stderr.starts_with("transmute: can't keep the mutants in a temporary folder: ")
   })
 }
+
+test "run --box adds a column, and changes nothing else" with scenarios {
+  expected = """
+    MUTANT                VERDICT     DIFFERENCE  SHIFT  CHANGED STEP
+    1-transpose           equivalent  none        none   q = quat 0 0 -2 0 normalize
+    1-negate-quaternion   equivalent  none        none   q = quat 0 0 -2 0 normalize
+    1-drop-normalization  survived    6           0      q = quat 0 0 2 0
+
+    3 mutants: 0 killed, 1 survived, 2 equivalent, 0 timed out
+    score: 0/1 (0.0%)
+
+    """
+  with_tool(() => {
+    expect run_command("run half --box 0,0,0,0,0,1 -- pass")
+      == CommandResult { exit_code: 1, stdout: expected }
+  })
+}
+
+test "a wrong option is refused by name, before any test is run" with scenarios {
+  (options, message) = each(
+    ("--box 0,0,0,1,1", "--box has to be six numbers, X0,Y0,Z0,X1,Y1,Z1"),
+    ("--box 0,0,0,1,1,1e308", "--box: the corner 0 0 1e+308 overflows"),
+  )
+  with_tool(() => {
+    for command in ["list turret {options}", "run turret {options} -- uneven"] {
+      expect run_command(command)
+        == CommandResult { exit_code: 2, stderr: "transmute: {message}\n" }
+    }
+
+    expect Watcher.ids.is_empty()
+  })
+}

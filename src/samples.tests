@@ -1,5 +1,6 @@
 // Builds pipelines for tests out of generated values.
 import extra/space
+import ./pipeline { Vector }
 
 // Few numbers are used, so that steps often share an axis, cancel out or do nothing.
 pub table Number | value: F64 {
@@ -49,4 +50,34 @@ pub fn Sample.source(self) -> Text {
   }
 
   source
+}
+
+// A box, by two ends on each axis in either order. It's often flat.
+pub data Region { ends: [(Number, Number); 3] }
+
+fn Region.low(self, axis: Int) -> F64 { min(@ends[axis].0.value, @ends[axis].1.value) }
+
+fn Region.high(self, axis: Int) -> F64 { max(@ends[axis].0.value, @ends[axis].1.value) }
+
+// Returns the value for --box.
+pub fn Region.text(self) -> Text {
+  "{@low(0)},{@low(1)},{@low(2)},{@high(0)},{@high(1)},{@high(2)}"
+}
+
+// Returns the corners, and points on the edges, on the faces and inside.
+pub fn Region.grid(self) -> List<Vector> { @points([0.0, 0.375, 1.0]) }
+
+fn Region.points(self, fractions: [F64]) -> List<Vector> {
+  var points = List<Vector>()
+  for x in @along(0, fractions) {
+    for y in @along(1, fractions) {
+      for z in @along(2, fractions) { points.push(Vector { x, y, z }) }
+    }
+  }
+
+  points
+}
+
+fn Region.along(self, axis: Int, fractions: [F64]) -> List<F64> {
+  fractions.map(fraction => @low(axis) + fraction * (@high(axis) - @low(axis)))
 }

@@ -1,4 +1,5 @@
 import ./mutation { Id }
+import ./transform { Transform }
 
 // Takes the differences of mutants that the test failed on, with none for an equivalent one.
 fn smallest_of(differences: [F64?]) -> Int? {
@@ -6,6 +7,7 @@ fn smallest_of(differences: [F64?]) -> Int? {
     mutant = Mutant {
       id: Id { position: 0, operator: :transpose },
       changed_line: "q = quat",
+      matrix: Transform.identity(),
       difference: difference else 1e-3,  // An equivalent mutant may differ by rounding.
       is_equivalent: difference is none,
     }

@@ -1,0 +1,88 @@
+// Measures how far a mutant moves the points of a box that holds the user's model.
+import vectors { vec3 }
+import extra/space
+import ./equivalence { Estimate }
+import ./mutants { Mutant }
+import ./parser
+import ./pipeline { Vector }
+import ./transform { Transform }
+
+// The corners are ordered by x, then y, then z, with low before high. A flat box repeats some.
+pub type Gauge { pub readonly original: Estimate, pub readonly corners: [Vector; 8] }
+  claim every corner in @corners { @original.value.transform_point(corner).is_finite() }
+
+pub type Error =
+  | bad_number(option: Text, parser.Problem)
+  | not_six_numbers
+  | low_above_high
+  | corner_overflows(Vector)
+
+pub fn Error.message(self) -> Text {
+  match self {
+    :bad_number(option, problem) => "{option}: {problem.message()}"
+    :not_six_numbers => "--box has to be six numbers, X0,Y0,Z0,X1,Y1,Z1"
+    :low_above_high => "--box has a low above its high"
+    :corner_overflows(corner) => "--box: the corner {pipeline.vector_text(corner)} overflows"
+  }
+}
+
+// `box` is the option's value, as the user wrote it.
+pub fn read(original: Estimate, box: Str) -> Gauge {
+  claim if succeeds { identical(result.original, original) }
+
+  corners = corners_of(parse_box(box))
+  for corner in corners {
+    if not original.value.transform_point(corner).is_finite() {
+      fail Error.corner_overflows(corner)
+    }
+  }
+
+  Gauge { original, corners }
+}
+
+fn parse_box(text: Str) -> space.Bounds<F64> {
+  words = text.split(',').list()
+  if words.size != 6 { fail Error.not_six_numbers }
+  numbers = words.map(word => parse_number("--box", word))
+  low = vec3(numbers[0], numbers[1], numbers[2])
+  high = vec3(numbers[3], numbers[4], numbers[5])
+  if low.x > high.x or low.y > high.y or low.z > high.z { fail Error.low_above_high }
+  space.Bounds { low, high }
+}
+
+fn parse_number(option: Str, word: Str) -> F64 {
+  parser.parse_number(word) catch problem { fail Error.bad_number(option, problem) }
+}
+
+fn corners_of(box: space.Bounds<F64>) -> [Vector; 8] {
+  (low, high) = (box.low, box.high)
+  [
+    vec3(low.x, low.y, low.z),
+    vec3(low.x, low.y, high.z),
+    vec3(low.x, high.y, low.z),
+    vec3(low.x, high.y, high.z),
+    vec3(high.x, low.y, low.z),
+    vec3(high.x, low.y, high.z),
+    vec3(high.x, high.y, low.z),
+    vec3(high.x, high.y, high.z),
+  ]
+}
+
+// Returns the farthest that a mutant puts a point of the box from where the original does. It isn't
+// finite if a point or the distance overflows.
+pub fn Gauge.shift(self, mutant: Mutant) -> F64 {
+  var farthest = 0.0
+  for corner in @corners {
+    farthest = max(farthest, @distance_at(corner, mutant.matrix))
+  }
+
+  farthest
+}
+
+// Returns the distance that a test would find, by applying each matrix to the point.
+fn Gauge.distance_at(self, point: Vector, mutated: Transform) -> F64 {
+  length_of(mutated.transform_point(point) - @original.value.transform_point(point))
+}
+
+// The squares in `Vector.length` overflow or vanish long before the length does.
+fn length_of(vector: Vector) -> F64 { vector.x.hypot(vector.y).hypot(vector.z) }

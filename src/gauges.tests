@@ -1,0 +1,88 @@
+import ./model
+import ./mutation
+import ./samples { Region, Sample }
+
+fn gauge_of(source: Str, box: Str) -> Gauge {
+  read(equivalence.estimate(parser.parse(source)), box)
+}
+
+fn refusal_of(box: Str) -> Text {
+  _ = gauge_of("a = scale 1e10 1 1", box) catch Error(e) { return e.message() }
+  "accepted"
+}
+
+test refusal_of {
+  "-1,-.5,+0,1,2e3,3"    => "accepted"
+  "1,2,3,1,2,3"          => "accepted"
+  "0,0,0,-0,-0,-0"       => "accepted"
+  "0,-1e308,0,0,1e308,0" => "accepted"
+  ""                     => "--box has to be six numbers, X0,Y0,Z0,X1,Y1,Z1"
+  "0,0,0,1,1"            => "--box has to be six numbers, X0,Y0,Z0,X1,Y1,Z1"
+  "0,0,0,1,1,1,"         => "--box has to be six numbers, X0,Y0,Z0,X1,Y1,Z1"
+  "0,0,,1,1,1"           => "--box: '' isn't a finite number"
+  "0,0,0, 1,1,1"         => "--box: ' 1' isn't a finite number"
+  "0,0,0,1,1,nan"        => "--box: 'nan' isn't a finite number"
+  "0,0,0,1,1e999,1"      => "--box: '1e999' isn't a finite number"
+  "1e-400,0,0,1,1,1"     => "--box: '1e-400' underflows, since it's too small to hold"
+  "2,0,0,1,1,1"          => "--box has a low above its high"
+  "0,2,0,1,1,1"          => "--box has a low above its high"
+  "0,0,2,1,1,1"          => "--box has a low above its high"
+  "0,0,0,1e300,1,1"      => "--box: the corner 1e+300 0 0 overflows"
+  "-1e300,0,0,0,1,1"     => "--box: the corner -1e+300 0 0 overflows"
+}
+
+fn mutant_of(source: Str, label: Str) -> Mutant {
+  all = mutants.generate(parser.parse(source))
+  all.first_where(mutant => mutant.id.label() == label) else panic("the pipeline has this mutant")
+}
+
+fn shift_of(source: Str, label: Str, box: Str) -> Text {
+  mutant = mutant_of(source, label)
+  mutant.change_text(gauge_of(source, box).shift(mutant))
+}
+
+const quarter_turn = "e = euler zyx 90 0 0"
+
+test shift_of {
+  quarter_turn, "1-transpose", "-3,0,0,1,4,9"          => "10"
+  quarter_turn, "1-transpose", "0,0,-5,0,0,5"          => "0"
+  quarter_turn, "1-swap-order", "-3,0,0,1,4,9"         => "none"
+  quarter_turn, "1-transpose", "0,0,0,3e200,4e200,0"   => "1e+201"
+  quarter_turn, "1-transpose", "0,0,0,3e-200,4e-200,0" => "1e-199"
+  quarter_turn, "1-transpose", "0,0,0,8e307,0,0"       => "1.6e+308"
+  quarter_turn, "1-transpose", "0,0,0,1e308,0,0"       => "overflow"
+  quarter_turn, "1-transpose", "0,0,0,8e307,8e307,0"   => "overflow"
+}
+
+test "a mutant overflows on a point, or in its matrix" {
+  label = "1-drop-normalization"
+  expect shift_of("q = quat 0 0 1e100 0 normalize", label, "0,0,0,1e100,0,0") == "2e+300"
+  expect shift_of("q = quat 0 0 1e100 0 normalize", label, "-1e200,0,0,0,0,0") == "overflow"
+  expect shift_of("q = quat 0 0 1e200 0 normalize", label, "0,0,0,0,0,0") == "overflow"
+}
+
+test "the shift is the farthest that the plain model moves any point of the box" (
+  sample: Sample,
+  region: Region,
+) {
+  original = parser.parse(sample.source())
+  gauge = gauge_of(sample.source(), region.text())
+  for mutant in mutants.generate(original) {
+    mutated = mutation.apply(original, mutant.id)
+    distances = region.grid().map(point => model.distance_at(point, original, mutated))
+    farthest = distances.max() else panic("a grid has points")
+    expect (gauge.shift(mutant) - farthest).abs() <= 1e-9 * max(farthest, 1.0)
+  }
+}
+
+test "a length that's a whole number is exact, so it can tie with a tolerance" {
+  for x in 0..60 {
+    for y in 0..60 {
+      for z in 0..60 {
+        squared = x * x + y * y + z * z
+        if squared.isqrt().pow(2) != squared { continue }
+        expect length_of(vec3(F64(x), F64(y), F64(z))) == F64(squared.isqrt())
+      }
+    }
+  }
+}
