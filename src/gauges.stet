@@ -72,12 +72,44 @@ fn corners_of(box: space.Bounds<F64>) -> [Vector; 8] {
 // finite if a point or the distance overflows.
 pub fn Gauge.shift(self, mutant: Mutant) -> F64 {
   var farthest = 0.0
-  for corner in @corners {
-    farthest = max(farthest, @distance_at(corner, mutant.matrix))
-  }
+  for corner in @corners { farthest = max(farthest, @shift_at(corner, mutant.matrix)) }
 
   farthest
 }
+
+fn Gauge.shift_at(self, point: Vector, mutated: Transform) -> F64 {
+  distance = @distance_at(point, mutated)
+  if not distance.is_finite() { return distance }
+
+  // Subtracting the matrices first keeps the digits that a long move would take from both points.
+  original = @original.value
+  change = Transform { linear: mutated.linear - original.linear, at: mutated.at - original.at }
+  shift = length_of(change.transform_point(point))
+  if not shift.is_finite() { return distance }  // The change overflowed, though the points didn't.
+  if @is_only_rounding(change, point) { 0.0 } else { shift }
+}
+
+// Says whether rounding could explain all that a change in the matrix does to a point.
+fn Gauge.is_only_rounding(self, change: Transform, point: Vector) -> Bool {
+  gaps = transform.entries(change)
+  for row in 0..12 by 4 {
+    var moved = 0.0, explained = 0.0
+    for column, factor in [point.x, point.y, point.z, 1.0] {
+      // An entry that hasn't changed adds no error, however large it is.
+      (gap, error) = (gaps[row + column], @rounding_in(row + column))
+      if gap.abs() <= error { continue }
+      moved += gap * factor
+      explained += error * factor.abs()
+    }
+
+    if moved.abs() > explained { return false }
+  }
+
+  true
+}
+
+// Returns how far errors in the 14th digit of each step move an entry of the original's matrix.
+fn Gauge.rounding_in(self, index: Int) -> F64 { @original.tolerances[index] / 100.0 }
 
 // Returns the distance that a test would find, by applying each matrix to the point.
 fn Gauge.distance_at(self, point: Vector, mutated: Transform) -> F64 {

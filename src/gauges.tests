@@ -72,6 +72,7 @@ test "the shift is the farthest that the plain model moves any point of the box"
     distances = region.grid().map(point => model.distance_at(point, original, mutated))
     farthest = distances.max() else panic("a grid has points")
     expect (gauge.shift(mutant) - farthest).abs() <= 1e-9 * max(farthest, 1.0)
+    if farthest < 1e-12 and not mutant.is_equivalent { expect gauge.shift(mutant) == 0.0 }
   }
 }
 
@@ -85,4 +86,34 @@ test "a length that's a whole number is exact, so it can tie with a tolerance" {
       }
     }
   }
+}
+
+test "a wrong turn has a shift of 0 on its own axis, but not just beside it" (
+  axis: [i8; 3],
+  w: i8,
+) {
+  if axis == [0, 0, 0] { return }
+  source = "q = quat {axis.map(part => "{part}").join(" ")} {w}.3 normalize"
+  point = axis.map(part => "{part}e-1").join(",")
+  expect shift_of(source, "1-transpose", "{point},{point}") == "0"
+
+  beside = axis.map(part => "{F64(part) / 10.0 + 1e-7}").join(",")
+  expect shift_of(source, "1-transpose", "{point},{beside}") != "0"
+}
+
+test "a long move that both share doesn't hide a shift" {
+  distance = each("0", "6378137", "1e18", "1e300")
+  source = """
+    fix = quat 0.5000001 0.5000001 0.5000001 0.5000001 normalize
+    move = translate {distance} {distance} {distance}
+    all = compose fix move
+    """
+  expect shift_of(source, "1-transpose", "0,0,0,1,2,3") == "4.24"
+  expect shift_of(source, "1-drop-normalization", "0,0,0,0.001,0.002,0.003") == "1.7e-09"
+}
+
+test "a shift can be held even if the difference can't" {
+  source = "{quarter_turn}\nsize = scale 1e308 1e308 1\nall = compose e size"
+  expect mutant_of(source, "1-transpose").difference_text() == "overflow"
+  expect shift_of(source, "1-transpose", "0,0,0,1e-300,0,1") == "2e+08"
 }
