@@ -8,7 +8,11 @@ import ./pipeline { Vector }
 import ./transform { Transform }
 
 // The corners are ordered by x, then y, then z, with low before high. A flat box repeats some.
-pub type Gauge { pub readonly original: Estimate, pub readonly corners: [Vector; 8] }
+pub type Gauge {
+  pub readonly original: Estimate,
+  pub readonly corners: [Vector; 8],
+  pub readonly tolerance: F64?,
+}
   claim every corner in @corners { @original.value.transform_point(corner).is_finite() }
 
 pub type Error =
@@ -16,6 +20,7 @@ pub type Error =
   | not_six_numbers
   | low_above_high
   | corner_overflows(Vector)
+  | tolerance_not_positive
 
 pub fn Error.message(self) -> Text {
   match self {
@@ -23,11 +28,12 @@ pub fn Error.message(self) -> Text {
     :not_six_numbers => "--box has to be six numbers, X0,Y0,Z0,X1,Y1,Z1"
     :low_above_high => "--box has a low above its high"
     :corner_overflows(corner) => "--box: the corner {pipeline.vector_text(corner)} overflows"
+    :tolerance_not_positive => "--tolerance has to be more than 0"
   }
 }
 
-// `box` is the option's value, as the user wrote it.
-pub fn read(original: Estimate, box: Str) -> Gauge {
+// `box` and `tolerance` are the options' values, as the user wrote them.
+pub fn read(original: Estimate, box: Str, tolerance: Str? = none) -> Gauge {
   claim if succeeds { identical(result.original, original) }
 
   corners = corners_of(parse_box(box))
@@ -37,7 +43,13 @@ pub fn read(original: Estimate, box: Str) -> Gauge {
     }
   }
 
-  Gauge { original, corners }
+  Gauge { original, corners, tolerance: tolerance.map(parse_tolerance) }
+}
+
+fn parse_tolerance(word: Str) -> F64 {
+  tolerance = parse_number("--tolerance", word)
+  if tolerance <= 0.0 { fail Error.tolerance_not_positive }
+  tolerance
 }
 
 fn parse_box(text: Str) -> space.Bounds<F64> {
@@ -110,6 +122,17 @@ fn Gauge.is_only_rounding(self, change: Transform, point: Vector) -> Bool {
 
 // Returns how far errors in the 14th digit of each step move an entry of the original's matrix.
 fn Gauge.rounding_in(self, index: Int) -> F64 { @original.tolerances[index] / 100.0 }
+
+// Says whether a mutant puts a point past the tolerance, or overflows on it. With no tolerance,
+// every point catches every mutant.
+pub fn Gauge.catches(self, point: Vector, mutant: Mutant) -> Bool {
+  not (@tolerance is some(most) and @distance_at(point, mutant.matrix) <= most)
+}
+
+// The distance is convex, so no point of the box moves farther than all of its corners do.
+pub fn Gauge.tolerates(self, mutant: Mutant) -> Bool {
+  not @corners.any(corner => @catches(corner, mutant))
+}
 
 // Returns the distance that a test would find, by applying each matrix to the point.
 fn Gauge.distance_at(self, point: Vector, mutated: Transform) -> F64 {

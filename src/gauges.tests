@@ -2,8 +2,8 @@ import ./model
 import ./mutation
 import ./samples { Region, Sample }
 
-fn gauge_of(source: Str, box: Str) -> Gauge {
-  read(equivalence.estimate(parser.parse(source)), box)
+fn gauge_of(source: Str, box: Str, tolerance: Str? = none) -> Gauge {
+  read(equivalence.estimate(parser.parse(source)), box, tolerance)
 }
 
 fn refusal_of(box: Str) -> Text {
@@ -116,4 +116,29 @@ test "a shift can be held even if the difference can't" {
   source = "{quarter_turn}\nsize = scale 1e308 1e308 1\nall = compose e size"
   expect mutant_of(source, "1-transpose").difference_text() == "overflow"
   expect shift_of(source, "1-transpose", "0,0,0,1e-300,0,1") == "2e+08"
+}
+
+fn is_tolerated(source: Str, label: Str, box: Str, tolerance: Str?) -> Bool {
+  gauge_of(source, box, tolerance).tolerates(mutant_of(source, label))
+}
+
+// The transpose of a quarter turn moves a point by twice its distance from the z axis.
+test is_tolerated {
+  quarter_turn, "1-transpose", "0,0,0,3,4,0", "10"                => true
+  quarter_turn, "1-transpose", "0,0,0,3,4,0", "9.999999999999998" => false
+  quarter_turn, "1-transpose", "0,0,0,5.0001,0,0", "10"           => false
+  quarter_turn, "1-transpose", "0,0,0,4.9998,0,0", "9.9997"       => true
+  quarter_turn, "1-transpose", "0,0,0,3e-200,4e-200,0", "9e-200"  => false
+  quarter_turn, "1-transpose", "0,0,0,3e200,4e200,0", "11e200"    => true
+  quarter_turn, "1-transpose", "0,0,0,1e308,0,0", "1.7e308"       => false
+  quarter_turn, "1-transpose", "0,0,0,0,0,0", none                => false
+}
+
+test "a mutant whose matrix overflows is never tolerated" {
+  expect not is_tolerated(
+    "q = quat 0 0 1e200 0 normalize",
+    "1-drop-normalization",
+    "0,0,0,0,0,0",
+    "1e308",
+  )
 }

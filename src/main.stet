@@ -33,7 +33,8 @@ data RunOptions {
 }
 
 data GaugeOptions {
-  box: Text?,  // the low and high corners of a box around your model, to show how far it's moved
+  box: Text?,        // the low and high corners of a box around your model, to measure its shift
+  tolerance: Text?,  // how far a point may shift. Says which survivors matter, and what to check
 }
 
 data ShowOptions {
@@ -42,7 +43,10 @@ data ShowOptions {
 
 Command is cli.Cli {}
 RunOptions is cli.Cli { jobs as "-j --jobs N", timeout as "-t --timeout" }
-GaugeOptions is cli.Cli { box as "--box X0,Y0,Z0,X1,Y1,Z1" }
+
+GaugeOptions is cli.Cli {
+  box as "--box X0,Y0,Z0,X1,Y1,Z1", tolerance as "--tolerance D"
+}
 
 table Trouble | exit_code: u8 {
   bad_input   | 2
@@ -87,8 +91,14 @@ fn mutants_of(original: Pipeline) -> List<Mutant> {
 }
 
 fn gauge_for(original: Pipeline, options: GaugeOptions) -> Gauge? {
+  if options.box is none and options.tolerance is not none {
+    fail bad_input("--tolerance needs --box")
+  }
+
   box = try options.box
-  gauges.read(equivalence.estimate(original), box) catch e { fail bad_input(e.message()) }
+  gauges.read(equivalence.estimate(original), box, options.tolerance) catch e {
+    fail bad_input(e.message())
+  }
 }
 
 fn print(text: Str) {
@@ -159,13 +169,15 @@ fn run(original: Pipeline, plan: runner.Plan, gauge: Gauge?) -> u8 {
 
   findings = test_until_signal(original, plan)
   print(report.results(findings, gauge))
-  scoring.exit_code(findings)
+  scoring.exit_code(findings, gauge)
 }
 
 fn execute(command: Command) -> u8 {
   claim if succeeds and command is :run(_, _, _, _) {
     any test_until_signal(_, _) returned findings {
-      result == if scoring.are_all_caught(findings) { 0 } else { 1 }
+      any gauge_for(_, _) returned gauge {
+        result == if scoring.are_all_caught_or_tolerated(findings, gauge) { 0 } else { 1 }
+      }
     }
   }
 

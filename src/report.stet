@@ -10,6 +10,7 @@ pub fn listing(mutants: [Mutant], gauge: Gauge? = none) -> Text {
 
   equivalent = mutants.count(mutant => mutant.is_equivalent)
   "{unicode.format_table(rows, [])}\n{count_text(mutants.size)}, {equivalent} equivalent\n"
+    + advice(mutants.filter(mutant => not mutant.is_equivalent), gauge)
 }
 
 pub fn results(findings: [Finding], gauge: Gauge? = none) -> Text {
@@ -20,6 +21,7 @@ pub fn results(findings: [Finding], gauge: Gauge? = none) -> Text {
   }
 
   "{unicode.format_table(rows, [])}\n{warning(findings)}{summary(findings)}"
+    + advice(scoring.survivors(findings), gauge)
 }
 
 fn change_headings(gauge: Gauge?) -> List<Text> {
@@ -31,8 +33,16 @@ fn change_headings(gauge: Gauge?) -> List<Text> {
 }
 
 fn change_cells(mutant: Mutant, gauge: Gauge?) -> List<Text> {
-  box = gauge else return [mutant.difference_text(), mutant.changed_line]
-  [mutant.difference_text(), mutant.change_text(box.shift(mutant)), mutant.changed_line]
+  given = gauge else return [mutant.difference_text(), mutant.changed_line]
+  [mutant.difference_text(), mutant.change_text(given.shift(mutant)), mutant.changed_line]
+}
+
+// Says which survivors don't matter. It's empty if there's no tolerance.
+fn advice(survivors: [Mutant], gauge: Gauge?) -> Text {
+  given = gauge else return ""
+  if given.tolerance is none { return "" }
+  tolerated = survivors.filter(mutant => given.tolerates(mutant)).map(mutant => mutant.id.label())
+  "tolerated: {if tolerated.is_empty() { "none" } else { tolerated.join(", ") }}\n"
 }
 
 // A test that rejects the original's own transform may be killing other mutants for no good reason.

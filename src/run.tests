@@ -131,6 +131,7 @@ fn with_tool(scene: fn()) {
     ("turret", turret),
     ("half", "q = quat 0 0 2 0 normalize"),
     ("turn", "turn = euler zxz 30 20 30"),
+    ("fix", "fix = quat 0.5000001 0.5000001 0.5000001 0.5000001 normalize"),
   ]
   scenarios.run(tool.main, autostart: false, files: files, other_programs: fake_test, scene)
 }
@@ -467,6 +468,14 @@ test "a wrong option is refused by name, before any test is run" with scenarios 
   (options, message) = each(
     ("--box 0,0,0,1,1", "--box has to be six numbers, X0,Y0,Z0,X1,Y1,Z1"),
     ("--box 0,0,0,1,1,1e308", "--box: the corner 0 0 1e+308 overflows"),
+    ("--tolerance 0.001", "--tolerance needs --box"),
+    ("--box 0,0,0,1,1,1 --tolerance 0", "--tolerance has to be more than 0"),
+    ("--box 0,0,0,1,1,1 --tolerance -1", "--tolerance has to be more than 0"),
+    ("--box 0,0,0,1,1,1 --tolerance inf", "--tolerance: 'inf' isn't a finite number"),
+    (
+      "--box 0,0,0,0,0,0 --tolerance 1e-320",
+      "--tolerance: '1e-320' underflows, since it's too small to hold",
+    ),
   )
   with_tool(() => {
     for command in ["list turret {options}", "run turret {options} -- uneven"] {
@@ -475,5 +484,74 @@ test "a wrong option is refused by name, before any test is run" with scenarios 
     }
 
     expect Watcher.ids.is_empty()
+  })
+}
+
+test "a tolerated mutant still survives, but the run passes" with scenarios {
+  expected = """
+    MUTANT                VERDICT     DIFFERENCE  SHIFT    CHANGED STEP
+    1-transpose           killed      1           4.24     fix = quat -0.5000001 -0.5000001 -0.5000001 0.5000001 normalize
+    1-negate-quaternion   equivalent  none        none     fix = quat -0.5000001 -0.5000001 -0.5000001 -0.5000001 normalize
+    1-drop-normalization  survived    4e-07       1.7e-06  fix = quat 0.5000001 0.5000001 0.5000001 0.5000001
+
+    3 mutants: 1 killed, 1 survived, 1 equivalent, 0 timed out
+    score: 1/2 (50.0%)
+    tolerated: 1-drop-normalization
+
+    """
+  with_tool(() => {
+    expect run_command("run fix --box 0,0,0,1,2,3 --tolerance 1e-5 -- told 1-transpose rejects")
+      == CommandResult { stdout: expected }
+  })
+}
+
+test "a shift of 0, or of just the tolerance, is tolerated" with scenarios {
+  source = """
+    turn = euler zyx 90 0 0
+    size = scale 1 1 2
+    lift = translate 0 0 3
+    up = compose size lift
+    all = compose turn up
+    """
+  expected = """
+    MUTANT            VERDICT     DIFFERENCE  SHIFT  CHANGED STEP
+    1-swap-order      equivalent  none        none   turn = euler xyz 0 0 90
+    1-transpose       survived    2           0      turn = euler xyz 0 0 -90
+    1-negate-angle-1  survived    2           0      turn = euler zyx -90 0 0
+    1-negate-angle-2  equivalent  none        none   turn = euler zyx 90 0 0
+    1-negate-angle-3  equivalent  none        none   turn = euler zyx 90 0 0
+    4-swap-order      survived    3           3      up = compose lift size
+    5-swap-order      equivalent  none        none   all = compose up turn
+
+    7 mutants: 0 killed, 3 survived, 4 equivalent, 0 timed out
+    score: 0/3 (0.0%)
+    tolerated: 1-transpose, 1-negate-angle-1, 4-swap-order
+
+    """
+  with_tool(() => {
+    scenarios.write_file("lift", source)
+    expect run_command("run lift --box 0,0,0,0,0,4 --tolerance 3 -- pass")
+      == CommandResult { stdout: expected }
+  })
+}
+
+test "a mutant that timed out isn't tolerated, and gets no check" with scenarios {
+  expected = """
+    MUTANT                VERDICT     DIFFERENCE  SHIFT    CHANGED STEP
+    1-transpose           killed      1           4.24     fix = quat -0.5000001 -0.5000001 -0.5000001 0.5000001 normalize
+    1-negate-quaternion   equivalent  none        none     fix = quat -0.5000001 -0.5000001 -0.5000001 -0.5000001 normalize
+    1-drop-normalization  timed out   4e-07       1.7e-06  fix = quat 0.5000001 0.5000001 0.5000001 0.5000001
+
+    3 mutants: 1 killed, 0 survived, 1 equivalent, 1 timed out
+    score: 1/2 (50.0%)
+    tolerated: none
+
+    """
+  tolerance = each("1e-5", "1e-7")
+  behaviors = "1-transpose rejects 1-drop-normalization hangs"
+  with_tool(() => {
+    expect run_command(
+      "run fix --box 0,0,0,1,2,3 --tolerance {tolerance} -t 2s -- told {behaviors}"
+    ) == CommandResult { exit_code: 1, stdout: expected }
   })
 }

@@ -1,4 +1,5 @@
 // Gives each tested mutant its verdict, and adds the verdicts up.
+import ./gauges { Gauge }
 import ./mutants { Mutant }
 
 // How one run of the user's test command ended.
@@ -27,6 +28,10 @@ pub fn Finding.verdict(self) -> Verdict {
     :failed => :killed
     :timed_out => :timed_out
   }
+}
+
+pub fn survivors(findings: [Finding]) -> List<Mutant> {
+  findings.filter(finding => finding.verdict() == :survived).map(finding => finding.mutant)
 }
 
 // Returns the position of the first of the smallest changes that the test failed on.
@@ -92,14 +97,23 @@ pub fn Score.per_mille(self) -> Int? {
   if @out_of == 0 { none } else { @killed * 1000 / @out_of }
 }
 
-// Returns 1 if a mutant that changes the transform wasn't killed.
-pub fn exit_code(findings: [Finding]) -> u8 {
-  claim result == if are_all_caught(findings) { 0 } else { 1 }
+// Returns 1 if a mutant that changes the transform was neither killed nor tolerated.
+pub fn exit_code(findings: [Finding], gauge: Gauge?) -> u8 {
+  claim result == if are_all_caught_or_tolerated(findings, gauge) { 0 } else { 1 }
 
-  final = score(findings)
-  if final.killed == final.out_of { 0 } else { 1 }
+  is_clean = findings.all(finding => match finding.verdict() {
+    :killed | :equivalent => true
+    :survived => gauge is some(given) and given.tolerates(finding.mutant)
+    :timed_out => false
+  })
+
+  if is_clean { 0 } else { 1 }
 }
 
-pub spec fn are_all_caught(findings: [Finding]) -> Bool {
-  every finding in findings { finding.mutant.is_equivalent or finding.outcome == :failed }
+pub spec fn are_all_caught_or_tolerated(findings: [Finding], gauge: Gauge?) -> Bool {
+  every finding in findings {
+    finding.mutant.is_equivalent
+      or finding.outcome == :failed
+      or (finding.outcome == :passed and gauge is some(given) and given.tolerates(finding.mutant))
+  }
 }
