@@ -248,3 +248,37 @@ test "list --box shows how far each mutant moves the model" with scenarios {
       == CommandResult { stdout: expected }
   })
 }
+
+test "list --tolerance gives the checks for a test that's written from nothing" with scenarios {
+  expected = """
+    MUTANT            DIFFERENCE  SHIFT  CHANGED STEP
+    1-swap-order      3           7.87   turn = euler zyx 90 0 90
+    1-transpose       1           6.16   turn = euler zyx -90 0 -90
+    1-negate-angle-1  4           7.21   turn = euler xyz -90 0 90
+    1-negate-angle-2  none        none   turn = euler xyz 90 0 90
+    1-negate-angle-3  4           8.94   turn = euler xyz 90 0 -90
+    3-swap-order      1           1.41   all = compose turn move
+
+    6 mutants, 1 equivalent
+    tolerated: 3-swap-order
+    check: 0 0 -2 goes to -1 3 -2, which catches 1-swap-order, 1-negate-angle-1
+    check: 0 3 2 goes to -4 -1 -2, which catches 1-swap-order, 1-transpose, 1-negate-angle-3
+
+    """
+  with_tool(() => {
+    write_file(
+      "turn",
+      "turn = euler xyz 90 0 90\nmove = translate -2 1 -1\nall = compose move turn",
+    )
+    expect run_command("list turn --box 0,0,-2,1,3,2 --tolerance 6")
+      == CommandResult { stdout: expected }
+  })
+}
+
+test "a pipeline with no mutants needs no check" with scenarios {
+  with_tool(() => {
+    write_file("plain", "a = scale 1 2 3")
+    expect run_command("list plain --box 0,0,0,1,1,1 --tolerance 1").stdout
+      .ends_with("0 mutants, 0 equivalent\ntolerated: none\n")
+  })
+}

@@ -61,3 +61,42 @@ fn turned_about(axis: u8, radians: F64, p: Vector) -> Vector {
     else => vec3(p.x * cos - p.y * sin, p.x * sin + p.y * cos, p.z)
   }
 }
+
+pub data Survivor { label: Text, mutated: Pipeline }
+
+// Returns the lines that end a report with --tolerance, less where each corner goes.
+pub fn advice(
+  original: Pipeline,
+  survivors: [Survivor],
+  box_corners: [Vector],
+  tolerance: F64,
+) -> List<Text> {
+  caught = box_corners.map(
+    corner => survivors
+      .filter(survivor => distance_at(corner, original, survivor.mutated) > tolerance)
+      .map(survivor => survivor.label)
+  )
+  (labels, needed) = (survivors.map(survivor => survivor.label), caught.join([]))
+  tolerated = labels.filter(label => not needed.has(label))
+  chosen = subsets(box_corners.size)
+      .filter(subset => needed.all(label => subset.any(index => caught[index].has(label))))
+      .min_by(subset => (subset.size, subset[..]))
+    else panic("all the corners together will do")
+
+  var lines: List<Text> = [
+    "tolerated: {if tolerated.is_empty() { "none" } else { tolerated.join(", ") }}",
+  ]
+  for index in chosen {
+    Vector { x, y, z } = box_corners[index]
+    lines.push("check: {x} {y} {z}, which catches {caught[index].join(", ")}")
+  }
+
+  lines
+}
+
+// Returns each set of the numbers below `count`, as a rising list.
+fn subsets(count: Int) -> List<List<Int>> {
+  var found: List<List<Int>> = [[]]
+  for number in 0..count { found.append(found.map(subset => subset + [number])) }
+  found
+}

@@ -1,7 +1,10 @@
 // Words what the tool has found.
 import unicode
+import ./checks { Check }
 import ./gauges { Gauge }
 import ./mutants { Mutant }
+import ./mutation { Id }
+import ./pipeline
 import ./scoring { Finding, Score }
 
 pub fn listing(mutants: [Mutant], gauge: Gauge? = none) -> Text {
@@ -37,12 +40,22 @@ fn change_cells(mutant: Mutant, gauge: Gauge?) -> List<Text> {
   [mutant.difference_text(), mutant.change_text(given.shift(mutant)), mutant.changed_line]
 }
 
-// Says which survivors don't matter. It's empty if there's no tolerance.
+// Says which survivors don't matter, and what to check for the rest. It's empty if there's no
+// tolerance.
 fn advice(survivors: [Mutant], gauge: Gauge?) -> Text {
   given = gauge else return ""
   if given.tolerance is none { return "" }
-  tolerated = survivors.filter(mutant => given.tolerates(mutant)).map(mutant => mutant.id.label())
-  "tolerated: {if tolerated.is_empty() { "none" } else { tolerated.join(", ") }}\n"
+  tolerated = survivors.filter(mutant => given.tolerates(mutant)).map(mutant => mutant.id)
+  "tolerated: {ids_text(tolerated)}\n{checks.fewest(survivors, given).map(check_line).join("")}"
+}
+
+fn check_line(check: Check) -> Text {
+  "check: {pipeline.vector_text(check.corner)} goes to {pipeline.vector_text(check.target)}, "
+    + "which catches {ids_text(check.caught)}\n"
+}
+
+fn ids_text(ids: [Id]) -> Text {
+  if ids.is_empty() { "none" } else { ids.map(id => id.label()).join(", ") }
 }
 
 // A test that rejects the original's own transform may be killing other mutants for no good reason.

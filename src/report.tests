@@ -1,4 +1,3 @@
-import ./mutation { Id }
 import ./scoring { Outcome }
 import ./transform { Transform }
 

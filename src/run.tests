@@ -9,7 +9,7 @@ import ./main as tool
 import ./model
 import ./mutation
 import ./parser
-import ./samples { Sample }
+import ./samples { Region, Sample }
 
 // What the fake tests have done, which they all share.
 port Watcher {
@@ -50,6 +50,20 @@ with Watcher = Watch {}
 const half_turn_matrix = "-1 0 0 0 0 -1 0 0 0 0 1 0 0 0 0 1"
 
 fn variable(name: Literal) -> Text { "{Env.get(name) else panic("the tool sets it")}" }
+
+fn numbers_in(text: Str) -> List<F64> { text.words().map(word => word.to_float() else F64.nan()) }
+
+// Returns how far from its target a 4 by 4 matrix puts a point.
+fn miss(matrix: [F64], point: [F64], target: [F64]) -> F64 {
+  var squared = 0.0
+  for axis in 0..3 {
+    row = matrix[4 * axis..]
+    gap = row[0] * point[0] + row[1] * point[1] + row[2] * point[2] + row[3] - target[axis]
+    squared += gap * gap
+  }
+
+  squared.sqrt()
+}
 
 fn fake_test(program: Str) -> u8 {
   id = variable("MUTANT_ID")
@@ -108,6 +122,16 @@ fn fake_test(program: Str) -> u8 {
       source = io.read_text("{Env.args()[0]}") catch _ { return 9 }
       Watcher.begin("{id} {variable("MUTANT_MATRIX")}\n{source}")
       Watcher.end()
+      0
+    }
+    "measures" => {
+      // The arguments are a tolerance, and for each check a corner and where it should go.
+      numbers = numbers_in(Env.args().map(argument => "{argument}").join(" "))
+      matrix = numbers_in(variable("MUTANT_MATRIX"))
+      for check in numbers[1..].chunks(6) {
+        if not miss(matrix, check[..3], check[3..]) <= numbers[0] { return 1 }
+      }
+
       0
     }
     "stubborn" => {
@@ -554,4 +578,115 @@ test "a mutant that timed out isn't tolerated, and gets no check" with scenarios
       "run fix --box 0,0,0,1,2,3 --tolerance {tolerance} -t 2s -- told {behaviors}"
     ) == CommandResult { exit_code: 1, stdout: expected }
   })
+}
+
+test "a survivor that matters gets a check" with scenarios {
+  expected = """
+    MUTANT                VERDICT     DIFFERENCE  SHIFT     CHANGED STEP
+    1-transpose           killed      1           4.24e+03  fix = quat -0.5000001 -0.5000001 -0.5000001 0.5000001 normalize
+    1-negate-quaternion   equivalent  none        none      fix = quat -0.5000001 -0.5000001 -0.5000001 -0.5000001 normalize
+    1-drop-normalization  survived    4e-07       0.0017    fix = quat 0.5000001 0.5000001 0.5000001 0.5000001
+
+    3 mutants: 1 killed, 1 survived, 1 equivalent, 0 timed out
+    score: 1/2 (50.0%)
+    tolerated: none
+    check: 0 0 3000 goes to 3000 0 0, which catches 1-drop-normalization
+
+    """
+  with_tool(() => {
+    options = "--box 0,0,0,1000,2000,3000 --tolerance 1e-5"
+    expect run_command("run fix {options} -- told 1-transpose rejects")
+      == CommandResult { exit_code: 1, stdout: expected }
+  })
+}
+
+// No sample moves a point by any of these, so rounding decides nothing.
+table Slack | tolerance: F64 {
+  fine      | 0.00137
+  medium    | 1.23457
+  coarse    | 3.14159
+  wide      | 7.65432
+}
+
+fn without_target(line: Str) -> Text {
+  (corner, some(rest)) = line.cut_text(" goes to ") else return line
+  "{corner}{rest[rest.find_or_end(',')..]}"
+}
+
+test "the options add the plain model's advice, and change no verdict, count or score" (
+  sample: Sample,
+  region: Region,
+  slack: Slack,
+  behaviors: [Behavior; 5],
+) with scenarios {
+  original = parser.parse(sample.source())
+  var told = "told", survivors = List<model.Survivor>(), has_timeout = false
+  for index, id in mutation.ids(original) {
+    (behavior, mutated) = (behaviors[index % 5], mutation.apply(original, id))
+    told.add(" {id.label()} {behavior.name}")
+    if model.moves_alike(original, mutated) { continue }
+    if behavior == :passes {
+      survivors.push(model.Survivor { label: id.label(), mutated })
+    }
+
+    if behavior == :hangs { has_timeout = true }
+  }
+
+  advice = model.advice(original, survivors, region.corners(), slack.tolerance)
+  with_tool(() => {
+    scenarios.write_file("sample", sample.source())
+    plain = run_command("run sample -t 2s -- {told}").stdout
+    options = "--box {region.text()} --tolerance {slack.tolerance}"
+    result = run_command("run sample -t 2s {options} -- {told}")
+    (before, after) = (plain.lines(), result.stdout.lines())
+    expect after[before.size..].map(without_target) == advice
+    expect result.exit_code == if advice.size == 1 and not has_timeout { 0 } else { 1 }
+
+    row_count = 1 + mutation.ids(original).size
+    shift_at = after[0].find_bytes("SHIFT") else panic("there's a box")
+    step_at = after[0].find_bytes("CHANGED") else panic("every table has this column")
+    for index, row in after[..row_count] {
+      expect row[..shift_at] + row[step_at..] == before[index]
+    }
+
+    expect after[row_count..before.size] == before[row_count..]
+  })
+}
+
+// Writes a test from the checks that `list` prints, and runs it.
+fn expect_checks_to_work(source: Str, box: Str, tolerance: Str) {
+  scenarios.write_file("sample", source)
+  options = "--box {box} --tolerance {tolerance}"
+  listed = run_command("list sample {options}")
+  expect listed.exit_code == 0
+
+  var command = "measures {tolerance}", tolerated = ""
+  for line in listed.stdout.lines() {
+    if line.starts_with("tolerated: ") { tolerated = line }
+    check = line.strip_prefix("check:") else continue
+    command.add(check.cut(',').0.replace(" goes to", ""))
+  }
+
+  result = run_command("run sample {options} -- {command}")
+  expect result.exit_code == 0 and not result.stdout.contains("warning")
+  expect result.stdout.ends_with("\n{tolerated}\n")
+}
+
+test "a test with the printed checks passes, and kills all but the tolerated mutants" (
+  sample: Sample,
+  region: Region,
+  slack: Slack,
+) with scenarios {
+  with_tool(() => expect_checks_to_work(sample.source(), region.text(), "{slack.tolerance}"))
+}
+
+test "the printed checks work on a tie, on the whole Earth, and on a mutant that overflows"
+    with scenarios {
+  (source, box, tolerance) = each(
+    ("a = translate 0.1 0 0\nb = scale 2 2 2\nc = compose a b", "0,0,0,1,1,1", "0.1"),
+    ("a = translate 0.1 0 0\nb = scale 4 4 4\nc = compose a b", "1,1,1,9,9,9", "0.3"),
+    ("q = quat 0.1 0.7 0.1 0.7000001 normalize", "0,0,0,6378137,6378137,6378137", "0.001"),
+    ("q = quat 0 0 1e200 1e200 normalize", "0,0,0,0,0,1", "0.5"),
+  )
+  with_tool(() => expect_checks_to_work(source, box, tolerance))
 }

@@ -64,6 +64,9 @@ pub fn Region.text(self) -> Text {
   "{@low(0)},{@low(1)},{@low(2)},{@high(0)},{@high(1)},{@high(2)}"
 }
 
+// Returns the corners by x, then y, then z, with low before high.
+pub fn Region.corners(self) -> List<Vector> { @points([0.0, 1.0]) }
+
 // Returns the corners, and points on the edges, on the faces and inside.
 pub fn Region.grid(self) -> List<Vector> { @points([0.0, 0.375, 1.0]) }
 
