@@ -1,4 +1,5 @@
 // Measures how far a mutant moves the points of a box that holds the user's model.
+import printf
 import vectors { vec3 }
 import extra/space
 import ./equivalence { Estimate }
@@ -21,6 +22,7 @@ pub type Error =
   | low_above_high
   | corner_overflows(Vector)
   | tolerance_not_positive
+  | tolerance_too_fine(limit: F64)
 
 pub fn Error.message(self) -> Text {
   match self {
@@ -29,6 +31,10 @@ pub fn Error.message(self) -> Text {
     :low_above_high => "--box has a low above its high"
     :corner_overflows(corner) => "--box: the corner {pipeline.vector_text(corner)} overflows"
     :tolerance_not_positive => "--tolerance has to be more than 0"
+    :tolerance_too_fine(limit) => {
+      "--tolerance is so fine that rounding alone could fail a check. "
+        + "The limit for this pipeline and box is about {printf.format_double(limit, 'g', 3)}"
+    }
   }
 }
 
@@ -43,7 +49,10 @@ pub fn read(original: Estimate, box: Str, tolerance: Str? = none) -> Gauge {
     }
   }
 
-  Gauge { original, corners, tolerance: tolerance.map(parse_tolerance) }
+  gauge = Gauge { original, corners, tolerance: tolerance.map(parse_tolerance) }
+  limit = gauge.finest_tolerance()
+  if gauge.tolerance is some(given) and given < limit { fail Error.tolerance_too_fine(limit) }
+  gauge
 }
 
 fn parse_tolerance(word: Str) -> F64 {
@@ -118,6 +127,19 @@ fn Gauge.is_only_rounding(self, change: Transform, point: Vector) -> Bool {
   }
 
   true
+}
+
+// Returns how far rounding could move a corner, if the errors in the matrix all added up.
+fn Gauge.finest_tolerance(self) -> F64 {
+  reach = @corners[0].abs().max(@corners[7].abs())
+  var errors = [0.0; 3]
+  for row in 0..3 {
+    for column, factor in [reach.x, reach.y, reach.z, 1.0] {
+      errors[row] += @rounding_in(4 * row + column) * factor
+    }
+  }
+
+  length_of(vec3(errors[0], errors[1], errors[2]))
 }
 
 // Returns how far errors in the 14th digit of each step move an entry of the original's matrix.

@@ -142,3 +142,49 @@ test "a mutant whose matrix overflows is never tolerated" {
     "1e308",
   )
 }
+
+fn accepts(source: Str, box: Str, tolerance: Str) -> Bool {
+  _ = gauge_of(source, box, tolerance) catch :tolerance_too_fine(_) { return false }
+  true
+}
+
+const earth = "-6378137,-6378137,-6378137,6378137,6378137,6378137"
+const there_and_back = "a = translate 1e9 0 0\nb = translate -1e9 0 0\nc = compose a b"
+
+// These figures come from README.md.
+test accepts {
+  "e = euler zyx 30 0 0", earth, "0.001"                          => true
+  "e = euler zyx 30 0 0", earth, "1e-6"                           => true
+  "e = euler zyx 30 0 0", earth, "1e-7"                           => false
+  "e = euler zyx 30 0 0", "-6378137,0,0,0,0,0", "1e-8"            => false
+  "e = euler zyx 30 0 0", "0,0,0,1,1,1", "1e-13"                  => true
+  "e = euler zyx 30 0 0", "0,0,0,0,0,0", "1e-300"                 => true
+  "a = scale 1e-90 1e-90 1e-90", "0,0,0,1,1,1", "1e-100"          => true
+  "a = translate 0 0 6378137", "0,0,0,0,0,0", "1e-8"              => false
+  "a = translate 0 0 -6378137", "0,0,6378137,0,0,6378137", "1e-8" => false
+  there_and_back, "0,0,0,1,1,1", "1e-6"                           => false
+  there_and_back, "0,0,0,1,1,1", "0.001"                          => true
+}
+
+test "a millimetre is accepted on the whole Earth, even after a long chain of steps" {
+  var source = "all0 = translate 6378137 6378137 6378137\n"
+  for index in 0..1000 {
+    source.add("turn{index} = euler zyx {index} 20 30\n")
+    source.add("all{index + 1} = compose all{index} turn{index}\n")
+  }
+
+  expect accepts(source, earth, "0.001")
+}
+
+// The model works in another way than the matrices do, so it rounds differently.
+test "even at the finest tolerance, the plain model passes a check at any corner" (
+  sample: Sample,
+  region: Region,
+) {
+  original = parser.parse(sample.source())
+  gauge = gauge_of(sample.source(), region.text())
+  for corner in gauge.corners {
+    target = gauge.original.value.transform_point(corner)
+    expect (model.moved(original, corner) - target).length() <= gauge.finest_tolerance()
+  }
+}

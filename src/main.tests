@@ -282,3 +282,14 @@ test "a pipeline with no mutants needs no check" with scenarios {
       .ends_with("0 mutants, 0 equivalent\ntolerated: none\n")
   })
 }
+
+test "a tolerance that rounding alone could exceed is refused" with scenarios {
+  with_tool(() => {
+    write_file("turn", "turn = euler zyx 30 0 0")
+    expect run_command("list turn --box 0,0,0,6378137,6378137,6378137 --tolerance 1e-12")
+      == refusal(
+        "--tolerance is so fine that rounding alone could fail a check. "
+          + "The limit for this pipeline and box is about 3.01e-07"
+      )
+  })
+}
