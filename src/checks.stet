@@ -17,14 +17,66 @@ fn only(index: Int) -> Corners {
   u8(0x80) >> index
 }
 
+fn has(set: Corners, index: Int) -> Bool {
+  require 0 <= index < 8
+
+  (set & only(index)) != 0
+}
+
+fn members(set: Corners) -> List<Int> {
+  claim result.size == set.count_ones()
+  claim every index in result { 0 <= index < 8 }
+  claim every index in 0..8 { result.has(index) == has(set, index) }
+
+  [0, 1, 2, 3, 4, 5, 6, 7].filter(index => has(set, index))
+}
+
+proof fn overlap_has_member(a: Corners, b: Corners) {
+  claim ((a & b) != 0) == any index in 0..8 { has(a, index) and has(b, index) }
+}
+
 pub fn fewest(survivors: [Mutant], gauge: Gauge) -> List<Check> {
-  chosen = smallest_cover(survivors.map(mutant => catchers_of(mutant, gauge)))
-  var checks = List<Check>()
-  for index, corner in gauge.corners {
-    if (chosen & only(index)) != 0 { checks.push(check_at(corner, survivors, gauge)) }
+  claim every check in result { is_true(check, survivors, gauge) }
+
+  // No survivor that matters gets past the checks.
+  claim every mutant in survivors {
+    gauge.tolerates(mutant) or any check in result { gauge.catches(check.corner, mutant) }
+  }
+
+  claim every set: Corners {
+    if catches_all(set, survivors, gauge) { result.size <= set.count_ones() }
+  }
+
+  catchers = survivors.map(mutant => catchers_of(mutant, gauge))
+  chosen = smallest_cover(catchers)
+  prove catches_all(chosen, survivors, gauge)
+  checks = members(chosen).map(index => check_at(gauge.corners[index], survivors, gauge))
+  prove every index in 0..8 {
+    if has(chosen, index) {
+      any check in checks { identical(check.corner, gauge.corners[index]) }
+    }
   }
 
   checks
+}
+
+// Says that a check is of a corner, that the original meets it, and that it names what it catches.
+spec fn is_true(check: Check, survivors: [Mutant], gauge: Gauge) -> Bool {
+  (any corner in gauge.corners { identical(corner, check.corner) })
+    and check.target == gauge.original.value.transform_point(check.corner)
+    and check.target.is_finite()
+    and check.caught
+      == survivors.filter(mutant => gauge.catches(check.corner, mutant)).map(mutant => mutant.id)
+}
+
+spec fn catches_all(set: Corners, survivors: [Mutant], gauge: Gauge) -> Bool {
+  every mutant in survivors { gauge.tolerates(mutant) or is_caught_by(set, mutant, gauge) }
+}
+
+spec fn is_caught_by(set: Corners, mutant: Mutant, gauge: Gauge) -> Bool {
+  any index in 0..8 {
+    has(set, index) and gauge.catches(gauge.corners[index], mutant)
+  }
 }
 
 fn check_at(corner: Vector, survivors: [Mutant], gauge: Gauge) -> Check {
@@ -36,9 +88,21 @@ fn check_at(corner: Vector, survivors: [Mutant], gauge: Gauge) -> Check {
 }
 
 fn catchers_of(mutant: Mutant, gauge: Gauge) -> Corners {
+  claim (result == 0) == gauge.tolerates(mutant)
+  claim every set: Corners { ((result & set) != 0) == is_caught_by(set, mutant, gauge) }
+
   var catchers: Corners = 0
   for index, corner in gauge.corners {
+    invariant every at in 0..8 {
+      has(catchers, at) == (at < index and gauge.catches(gauge.corners[at], mutant))
+    }
+
     if gauge.catches(corner, mutant) { catchers |= only(index) }
+  }
+
+  proof overlap_has_member(catchers, catchers)
+  prove every set: Corners { ((catchers & set) != 0) == is_caught_by(set, mutant, gauge) } by {
+    overlap_has_member(catchers, set)
   }
 
   catchers
@@ -46,13 +110,27 @@ fn catchers_of(mutant: Mutant, gauge: Gauge) -> Corners {
 
 // Tries all 256 sets, since taking the corner that catches the most can cost an extra check.
 fn smallest_cover(catchers: [Corners]) -> Corners {
+  claim covers(result, catchers)
+  claim every set: Corners {
+    if covers(set, catchers) { is_as_good(result, set) }
+  }
+
   var best: Corners = 0xff
   for number in reverse 0..0xff {
-    set = u8(number)
-    if set.count_ones() < best.count_ones() and covers(set, catchers) { best = set }
+    invariant covers(best, catchers) and best >= number
+    invariant every set: Corners {
+      if set >= number and covers(set, catchers) { is_as_good(best, set) }
+    }
+
+    tried = u8(number)
+    if tried.count_ones() < best.count_ones() and covers(tried, catchers) { best = tried }
   }
 
   best
+}
+
+spec fn is_as_good(a: Corners, b: Corners) -> Bool {
+  a.count_ones() < b.count_ones() or (a.count_ones() == b.count_ones() and a >= b)
 }
 
 // A survivor that nothing catches is tolerated, so it needs no corner.

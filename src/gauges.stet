@@ -41,6 +41,7 @@ pub fn Error.message(self) -> Text {
 // `box` and `tolerance` are the options' values, as the user wrote them.
 pub fn read(original: Estimate, box: Str, tolerance: Str? = none) -> Gauge {
   claim if succeeds { identical(result.original, original) }
+  claim if succeeds { (result.tolerance is none) == (tolerance is none) }
 
   corners = corners_of(parse_box(box))
   for corner in corners {
@@ -153,6 +154,10 @@ pub fn Gauge.catches(self, point: Vector, mutant: Mutant) -> Bool {
 
 // The distance is convex, so no point of the box moves farther than all of its corners do.
 pub fn Gauge.tolerates(self, mutant: Mutant) -> Bool {
+  claim result
+    == (@tolerance is some(most)
+      and every corner in @corners { @distance_at(corner, mutant.matrix) <= most })
+
   not @corners.any(corner => @catches(corner, mutant))
 }
 

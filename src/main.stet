@@ -91,6 +91,13 @@ fn mutants_of(original: Pipeline) -> List<Mutant> {
 }
 
 fn gauge_for(original: Pipeline, options: GaugeOptions) -> Gauge? {
+  claim if succeeds and result is some(gauge) {
+    identical(gauge.original.value, transform.of_pipeline(original))
+      and (gauge.tolerance is none) == (options.tolerance is none)
+  }
+
+  claim if succeeds { (result is none) == (options.box is none) }
+
   if options.box is none and options.tolerance is not none {
     fail bad_input("--tolerance needs --box")
   }
@@ -179,6 +186,11 @@ fn execute(command: Command) -> u8 {
         result == if scoring.are_all_caught_or_tolerated(findings, gauge) { 0 } else { 1 }
       }
     }
+  }
+
+  // The options are checked first, against the pipeline that's tested.
+  claim before test_until_signal(tested, _) {
+    any gauge_for(measured, _) returned _ { identical(measured, tested) }
   }
 
   match command {

@@ -31,6 +31,13 @@ pub fn Finding.verdict(self) -> Verdict {
 }
 
 pub fn survivors(findings: [Finding]) -> List<Mutant> {
+  claim identical(
+    result,
+    findings
+      .filter(finding => not finding.mutant.is_equivalent and finding.outcome == :passed)
+      .map(finding => finding.mutant),
+  )
+
   findings.filter(finding => finding.verdict() == :survived).map(finding => finding.mutant)
 }
 
