@@ -100,7 +100,6 @@ fn catchers_of(mutant: Mutant, gauge: Gauge) -> Corners {
     if gauge.catches(corner, mutant) { catchers |= only(index) }
   }
 
-  proof overlap_has_member(catchers, catchers)
   prove every set: Corners { ((catchers & set) != 0) == is_caught_by(set, mutant, gauge) } by {
     overlap_has_member(catchers, set)
   }
@@ -118,6 +117,8 @@ fn smallest_cover(catchers: [Corners]) -> Corners {
   var best: Corners = 0xff
   for number in reverse 0..0xff {
     invariant covers(best, catchers) and best >= number
+
+    // Earlier corners are tried first, so a tie keeps them.
     invariant every set: Corners {
       if set >= number and covers(set, catchers) { is_as_good(best, set) }
     }
