@@ -23,3 +23,22 @@ grep -qx '1250 mutants: 250 killed, 875 survived, 125 equivalent, 0 timed out' o
 "$PROGRAM" list long.pipeline > listed
 grep -o '^[0-9]*-[^ ]*' out > run_ids
 grep -o '^[0-9]*-[^ ]*' listed | diff run_ids -
+
+# A test that's made of the printed checks kills every mutant that isn't tolerated.
+options='--box -1,-2,-3,4,5,6 --tolerance 5'
+"$PROGRAM" list long.pipeline $options > listed
+grep '^tolerated: [0-9]' listed > tolerated
+grep '^check: ' listed > checks
+cat > checks.awk << 'END'
+BEGIN { split(ENVIRON["MUTANT_MATRIX"], m, " ") }
+{
+  squared = 0
+  for (row = 0; row < 3; row++) {
+    at = m[4 * row + 1] * $2 + m[4 * row + 2] * $3 + m[4 * row + 3] * $4 + m[4 * row + 4]
+    squared += (at - $(7 + row)) ^ 2
+  }
+  if (!(sqrt(squared) <= 5)) exit 1
+}
+END
+"$PROGRAM" run long.pipeline $options --jobs 32 -- env LC_ALL=C awk -f checks.awk checks > out
+tail -n 1 out | diff tolerated -
