@@ -1,10 +1,10 @@
 # Notes
 
 ## Open questions about the spec
-1. What if a survivor's shift is within rounding of the tolerance? Rules 10 and 11 can then clash,
-   since a test that works in floats may not see that a point is just past it. For now, a corner is
-   judged as such a test would judge it: by where the two matrices put it, in 64-bit floats. So a tie
-   that floats can't hold exactly, such as a shift of 0.1 with a tolerance of 0.1, may go either way.
+1. What if `--decimals N` is too coarse for the tolerance? A rounded check can fail on the original,
+   as 0.87 for 0.866 does with a tolerance of 0.001, or let a survivor through. Either breaks rule 11.
+   For now that rule wins, and just then a check gets more than N places. Would you rather be refused?
+   In `run`, that could come only after the tests, since it depends on which mutants survive.
 
 ## Rules that must always hold
 1. A mutant with the same transform as my pipeline is called equivalent, and never a survivor.
@@ -22,6 +22,9 @@
 11. If I add the printed checks to my test, with that tolerance, it passes on the original and fails
     on every survivor that wasn't tolerated.
 12. Neither `--box` nor `--tolerance` changes a verdict, a count or the score.
+13. With `--decimals N`, a printed coordinate is within half a unit, in the Nth decimal place, of the
+    full one.
+14. `--decimals` changes no verdict, count or score, and the same survivors are tolerated.
 
 ## Other rules
 - The score is rounded down to a tenth of a percent. If no mutant changes the transform, there's no
@@ -74,3 +77,8 @@
 - A mutant whose matrix overflows has a SHIFT of `overflow` in any box, and every corner catches it.
 - A corner overflows if any product or partial sum does, as the matrix is applied to it.
 - The numbers of `--box` have no spaces around them.
+- A corner is judged by where the two matrices put it, in 64-bit floats. So a shift that ties with the
+  tolerance, as 0.1 does with 0.1, may go either way. Rules 10 and 11 allow that.
+- Rounded checks have to keep rule 11 with room to spare for a test's own rounding, which is the
+  finest tolerance that would be accepted. So one that's off by exactly the tolerance gets more places.
+- A rounded number keeps the usual notation, so 0.0000001 is written `1e-7`.
