@@ -3,8 +3,9 @@ import ./gauges { Gauge }
 import ./mutants { Mutant }
 import ./mutation { Id }
 import ./pipeline { Vector }
+import ./rounding { Places }
 
-// `target` is where the original puts the corner.
+// `target` is where the original puts the corner, which may have been rounded.
 pub data Check { corner: Vector, target: Vector, caught: List<Id> }
 
 // A set of corners, with the first in the highest bit. So of two sets of one size, the one whose
@@ -137,4 +138,13 @@ spec fn is_as_good(a: Corners, b: Corners) -> Bool {
 // A survivor that nothing catches is tolerated, so it needs no corner.
 fn covers(set: Corners, catchers: [Corners]) -> Bool {
   catchers.all(corners => corners == 0 or (corners & set) != 0)
+}
+
+// Returns the fewest checks, with their targets rounded.
+pub fn rounded(survivors: [Mutant], gauge: Gauge, places: Places) -> List<Check> {
+  fewest(survivors, gauge).map(check => check.rounded_to(places))
+}
+
+fn Check.rounded_to(self, places: Places) -> Check {
+  Check { ..self, target: @target.map(number => rounding.to_places(number, places)) }
 }

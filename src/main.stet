@@ -11,6 +11,7 @@ import ./mutation
 import ./parser
 import ./pipeline { Pipeline }
 import ./report
+import ./rounding { Places }
 import ./runner
 import ./scoring { Finding }
 import ./transform
@@ -33,8 +34,9 @@ data RunOptions {
 }
 
 data GaugeOptions {
-  box: Text?,        // the low and high corners of a box around your model, to measure its shift
-  tolerance: Text?,  // how far a point may shift. Says which survivors matter, and what to check
+  box: Text?,         // the low and high corners of a box around your model, to measure its shift
+  tolerance: Text?,   // how far a point may shift. Says which survivors matter, and what to check
+  decimals: Places?,  // round where each check goes to N places
 }
 
 data ShowOptions {
@@ -45,7 +47,7 @@ Command is cli.Cli {}
 RunOptions is cli.Cli { jobs as "-j --jobs N", timeout as "-t --timeout" }
 
 GaugeOptions is cli.Cli {
-  box as "--box X0,Y0,Z0,X1,Y1,Z1", tolerance as "--tolerance D"
+  box as "--box X0,Y0,Z0,X1,Y1,Z1", tolerance as "--tolerance D", decimals as "--decimals N"
 }
 
 table Trouble | exit_code: u8 {
@@ -97,6 +99,10 @@ fn gauge_for(original: Pipeline, options: GaugeOptions) -> Gauge? {
   }
 
   claim if succeeds { (result is none) == (options.box is none) }
+
+  if options.tolerance is none and options.decimals is not none {
+    fail bad_input("--decimals needs --tolerance")
+  }
 
   if options.box is none and options.tolerance is not none {
     fail bad_input("--tolerance needs --box")
@@ -171,11 +177,11 @@ fn test_until_signal(original: Pipeline, plan: runner.Plan) -> List<Finding> {
 }
 
 // Returns the exit code.
-fn run(original: Pipeline, plan: runner.Plan, gauge: Gauge?) -> u8 {
+fn run(original: Pipeline, plan: runner.Plan, gauge: Gauge?, places: Places?) -> u8 {
   proved require equivalence.estimate(original).flaw() is none, not underflow.occurs_in(original)
 
   findings = test_until_signal(original, plan)
-  print(report.results(findings, gauge))
+  print(report.results(findings, gauge, places))
   scoring.exit_code(findings, gauge)
 }
 
@@ -198,12 +204,12 @@ fn execute(command: Command) -> u8 {
       original = load(file.path())
       jobs = options.jobs else cores.count()
       plan = runner.Plan { command: words, jobs, timeout: options.timeout }
-      return run(original, plan, gauge_for(original, gauge_options))
+      return run(original, plan, gauge_for(original, gauge_options), gauge_options.decimals)
     }
     :list(file, gauge_options) => {
       original = load(file.path())
       gauge = gauge_for(original, gauge_options)
-      print(report.listing(mutants_of(original), gauge))
+      print(report.listing(mutants_of(original), gauge, gauge_options.decimals))
     }
     :show(file, id, options) => show(load(file.path()), id, options)
   }

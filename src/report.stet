@@ -5,18 +5,19 @@ import ./gauges { Gauge }
 import ./mutants { Mutant }
 import ./mutation { Id }
 import ./pipeline
+import ./rounding { Places }
 import ./scoring { Finding, Score }
 
-pub fn listing(mutants: [Mutant], gauge: Gauge? = none) -> Text {
+pub fn listing(mutants: [Mutant], gauge: Gauge? = none, places: Places? = none) -> Text {
   var rows: List<List<Text>> = [["MUTANT"] + change_headings(gauge)]
   for mutant in mutants { rows.push([mutant.id.label()] + change_cells(mutant, gauge)) }
 
   equivalent = mutants.count(mutant => mutant.is_equivalent)
   "{unicode.format_table(rows, [])}\n{count_text(mutants.size)}, {equivalent} equivalent\n"
-    + advice(mutants.filter(mutant => not mutant.is_equivalent), gauge)
+    + advice(mutants.filter(mutant => not mutant.is_equivalent), gauge, places)
 }
 
-pub fn results(findings: [Finding], gauge: Gauge? = none) -> Text {
+pub fn results(findings: [Finding], gauge: Gauge? = none, places: Places? = none) -> Text {
   var rows: List<List<Text>> = [["MUTANT", "VERDICT"] + change_headings(gauge)]
   for finding in findings {
     mutant = finding.mutant
@@ -24,7 +25,7 @@ pub fn results(findings: [Finding], gauge: Gauge? = none) -> Text {
   }
 
   "{unicode.format_table(rows, [])}\n{warning(findings)}{summary(findings)}"
-    + advice(scoring.survivors(findings), gauge)
+    + advice(scoring.survivors(findings), gauge, places)
 }
 
 fn change_headings(gauge: Gauge?) -> List<Text> {
@@ -42,11 +43,17 @@ fn change_cells(mutant: Mutant, gauge: Gauge?) -> List<Text> {
 
 // Says which survivors don't matter, and what to check for the rest. It's empty if there's no
 // tolerance.
-fn advice(survivors: [Mutant], gauge: Gauge?) -> Text {
+fn advice(survivors: [Mutant], gauge: Gauge?, places: Places?) -> Text {
   given = gauge else return ""
   if given.tolerance is none { return "" }
   tolerated = survivors.filter(mutant => given.tolerates(mutant)).map(mutant => mutant.id)
-  "tolerated: {ids_text(tolerated)}\n{checks.fewest(survivors, given).map(check_line).join("")}"
+  printed = if places is some(count) {
+    checks.rounded(survivors, given, count)
+  } else {
+    checks.fewest(survivors, given)
+  }
+
+  "tolerated: {ids_text(tolerated)}\n{printed.map(check_line).join("")}"
 }
 
 fn check_line(check: Check) -> Text {

@@ -9,6 +9,7 @@ import ./main as tool
 import ./model
 import ./mutation
 import ./parser
+import ./rounding { Places }
 import ./samples { Region, Sample }
 
 // What the fake tests have done, which they all share.
@@ -493,6 +494,8 @@ test "a wrong option is refused by name, before any test is run" with scenarios 
     ("--box 0,0,0,1,1", "--box has to be six numbers, X0,Y0,Z0,X1,Y1,Z1"),
     ("--box 0,0,0,1,1,1e308", "--box: the corner 0 0 1e+308 overflows"),
     ("--tolerance 0.001", "--tolerance needs --box"),
+    ("--decimals 3", "--decimals needs --tolerance"),
+    ("--box 0,0,0,1,1,1 --decimals 3", "--decimals needs --tolerance"),
     ("--box 0,0,0,1,1,1 --tolerance 0", "--tolerance has to be more than 0"),
     ("--box 0,0,0,1,1,1 --tolerance -1", "--tolerance has to be more than 0"),
     ("--box 0,0,0,1,1,1 --tolerance inf", "--tolerance: 'inf' isn't a finite number"),
@@ -618,6 +621,7 @@ test "the options add the plain model's advice, and change no verdict, count or 
   region: Region,
   slack: Slack,
   behaviors: [Behavior; 5],
+  places: Places,
 ) with scenarios {
   original = parser.parse(sample.source())
   var told = "told", survivors = List<model.Survivor>(), has_timeout = false
@@ -650,6 +654,10 @@ test "the options add the plain model's advice, and change no verdict, count or 
     }
 
     expect after[row_count..before.size] == before[row_count..]
+
+    rounded = run_command("run sample -t 2s {options} --decimals {places} -- {told}")
+    expect rounded.exit_code == result.exit_code
+    expect rounded.stdout.lines().map(without_target) == after.map(without_target)
   })
 }
 
@@ -689,4 +697,78 @@ test "the printed checks work on a tie, on the whole Earth, and on a mutant that
     ("q = quat 0 0 1e200 1e200 normalize", "0,0,0,0,0,1", "0.5"),
   )
   with_tool(() => expect_checks_to_work(source, box, tolerance))
+}
+
+test "--decimals has to be a whole number from 0 to 15, or no test is run" with scenarios {
+  places = each("16", "-1", "1.5", "1e1", "two", "99999999999999999999")
+  options = "--box 0,0,0,1,1,1 --tolerance 0.001 --decimals {places}"
+  with_tool(() => {
+    for command in ["list turret {options}", "run turret {options} -- uneven"] {
+      result = run_command(command)
+      expect result.exit_code == 2 and result.stdout == ""
+      expect result.stderr.lines()[0].contains("--decimals")
+    }
+
+    expect Watcher.ids.is_empty()
+  })
+}
+
+test "run --decimals rounds where a check goes, and not the table" with scenarios {
+  expected = """
+    MUTANT                VERDICT     DIFFERENCE  SHIFT  CHANGED STEP
+    2-transpose           survived    2.82        2.83   pitch = quat -1 0 0 4 normalize
+    2-negate-quaternion   equivalent  none        none   pitch = quat -1 0 0 -4 normalize
+    2-drop-normalization  killed      22.6        23.4   pitch = quat 1 0 0 4
+    3-swap-order          equivalent  none        none   yaw = euler zxy 0 0 30
+    3-transpose           survived    2.65        2.81   yaw = euler zxy 0 0 -30
+    3-negate-angle-1      survived    2.65        2.81   yaw = euler yxz -30 0 0
+    3-negate-angle-2      equivalent  none        none   yaw = euler yxz 30 0 0
+    3-negate-angle-3      equivalent  none        none   yaw = euler yxz 30 0 0
+    5-swap-order          survived    0.235       0.387  aim = compose yaw pitch
+    6-swap-order          killed      1           1.47   barrel = compose aim size
+    7-swap-order          killed      7.29        12.5   world = compose mount barrel
+
+    11 mutants: 3 killed, 4 survived, 4 equivalent, 0 timed out
+    score: 3/7 (42.8%)
+    tolerated: 5-swap-order
+    check: -0.5 -0.25 1 goes to 0.83 0.37 7.44, which catches 2-transpose, 3-transpose, 3-negate-angle-1
+
+    """
+  options = "--box -0.5,-0.25,0,0.5,0.25,1 --tolerance 0.5 --decimals 2"
+  behaviors = "2-drop-normalization rejects 6-swap-order rejects 7-swap-order rejects"
+  with_tool(() => {
+    expect run_command("run turret {options} -- told {behaviors}")
+      == CommandResult { exit_code: 1, stdout: expected }
+  })
+}
+
+test "--decimals changes nothing if no check is needed" with scenarios {
+  expected = """
+    MUTANT            VERDICT     DIFFERENCE  SHIFT  CHANGED STEP
+    1-swap-order      equivalent  none        none   r = euler xyz 0 0 30
+    1-transpose       survived    1           0      r = euler xyz 0 0 -30
+    1-negate-angle-1  survived    1           0      r = euler zyx -30 0 0
+    1-negate-angle-2  equivalent  none        none   r = euler zyx 30 0 0
+    1-negate-angle-3  equivalent  none        none   r = euler zyx 30 0 0
+
+    5 mutants: 0 killed, 2 survived, 3 equivalent, 0 timed out
+    score: 0/2 (0.0%)
+    tolerated: 1-transpose, 1-negate-angle-1
+
+    """
+  with_tool(() => {
+    scenarios.write_file("yaw", "r = euler zyx 30 0 0")
+    expect run_command("run yaw --box 0,0,0,0,0,1 --tolerance 0.001 --decimals 15 -- pass")
+      == CommandResult { stdout: expected }
+  })
+}
+
+test "--decimals doesn't round what the test is given" with scenarios {
+  command = "run turret --jobs 1 --box 0,0,0,1,1,1 --tolerance 1"
+  with_tool(() => {
+    _ = run_command("{command} -- notes \{}")
+    given = Watcher.ids
+    _ = run_command("{command} --decimals 0 -- notes \{}")
+    expect given.size == 12 and Watcher.ids == given + given
+  })
 }
