@@ -140,9 +140,33 @@ fn covers(set: Corners, catchers: [Corners]) -> Bool {
   catchers.all(corners => corners == 0 or (corners & set) != 0)
 }
 
-// Returns the fewest checks, with their targets rounded.
+// Returns the fewest checks, with their targets rounded. If a test with those would fail on the
+// original or miss a survivor that matters, each gets as many more places as it needs.
 pub fn rounded(survivors: [Mutant], gauge: Gauge, places: Places) -> List<Check> {
-  fewest(survivors, gauge).map(check => check.rounded_to(places))
+  full = fewest(survivors, gauge)
+  as_asked = full.map(check => check.rounded_to(places))
+  if surely_work(as_asked, survivors.filter(mutant => not gauge.tolerates(mutant)), gauge) {
+    return as_asked
+  }
+
+  full.map(check => shortest_that_works(check, survivors, gauge, places))
+}
+
+fn shortest_that_works(check: Check, survivors: [Mutant], gauge: Gauge, places: Places) -> Check {
+  caught = survivors.filter(mutant => gauge.catches(check.corner, mutant))
+  for count in places..=rounding.max_places {
+    tried = check.rounded_to(count)
+    if surely_work([tried], caught, gauge) { return tried }
+  }
+
+  check
+}
+
+fn surely_work(checks: [Check], to_catch: [Mutant], gauge: Gauge) -> Bool {
+  checks.all(check => gauge.surely_passes(check.corner, check.target))
+    and to_catch.all(
+      mutant => checks.any(check => gauge.surely_fails(check.corner, check.target, mutant))
+    )
 }
 
 fn Check.rounded_to(self, places: Places) -> Check {

@@ -161,9 +161,25 @@ pub fn Gauge.tolerates(self, mutant: Mutant) -> Bool {
   not @corners.any(corner => @catches(corner, mutant))
 }
 
+// Says whether the original passes a check that a point goes to `target`, however the test rounds.
+pub fn Gauge.surely_passes(self, point: Vector, target: Vector) -> Bool {
+  @tolerance is some(most) and miss(@original.value, point, target) + @finest_tolerance() <= most
+}
+
+// Says whether a mutant fails such a check, or overflows on it, however the test rounds.
+pub fn Gauge.surely_fails(self, point: Vector, target: Vector, mutant: Mutant) -> Bool {
+  not (@tolerance is some(most)
+    and miss(mutant.matrix, point, target) - @finest_tolerance() <= most)
+}
+
 // Returns the distance that a test would find, by applying each matrix to the point.
 fn Gauge.distance_at(self, point: Vector, mutated: Transform) -> F64 {
-  length_of(mutated.transform_point(point) - @original.value.transform_point(point))
+  miss(mutated, point, @original.value.transform_point(point))
+}
+
+// Returns how far from `target` a matrix puts a point.
+fn miss(matrix: Transform, point: Vector, target: Vector) -> F64 {
+  length_of(matrix.transform_point(point) - target)
 }
 
 // The squares in `Vector.length` overflow or vanish long before the length does.

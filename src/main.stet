@@ -36,7 +36,7 @@ data RunOptions {
 data GaugeOptions {
   box: Text?,         // the low and high corners of a box around your model, to measure its shift
   tolerance: Text?,   // how far a point may shift. Says which survivors matter, and what to check
-  decimals: Places?,  // round where each check goes to N places
+  decimals: Places?,  // round where each check goes to N places, or more if it wouldn't work with N
 }
 
 data ShowOptions {

@@ -662,9 +662,10 @@ test "the options add the plain model's advice, and change no verdict, count or 
 }
 
 // Writes a test from the checks that `list` prints, and runs it.
-fn expect_checks_to_work(source: Str, box: Str, tolerance: Str) {
+fn expect_checks_to_work(source: Str, box: Str, tolerance: Str, places: Places? = none) {
   scenarios.write_file("sample", source)
-  options = "--box {box} --tolerance {tolerance}"
+  var options = "--box {box} --tolerance {tolerance}"
+  if places is some(count) { options.add(" --decimals {count}") }
   listed = run_command("list sample {options}")
   expect listed.exit_code == 0
 
@@ -677,7 +678,9 @@ fn expect_checks_to_work(source: Str, box: Str, tolerance: Str) {
 
   result = run_command("run sample {options} -- {command}")
   expect result.exit_code == 0 and not result.stdout.contains("warning")
-  expect result.stdout.ends_with("\n{tolerated}\n")
+
+  // A rounded check is off center, so it may also kill a mutant that could have been tolerated.
+  if places is none { expect result.stdout.ends_with("\n{tolerated}\n") }
 }
 
 test "a test with the printed checks passes, and kills all but the tolerated mutants" (
@@ -696,7 +699,19 @@ test "the printed checks work on a tie, on the whole Earth, and on a mutant that
     ("q = quat 0.1 0.7 0.1 0.7000001 normalize", "0,0,0,6378137,6378137,6378137", "0.001"),
     ("q = quat 0 0 1e200 1e200 normalize", "0,0,0,0,0,1", "0.5"),
   )
-  with_tool(() => expect_checks_to_work(source, box, tolerance))
+  with_tool(() => expect_checks_to_work(source, box, tolerance, each(none, 0, 2, 15)))
+}
+
+test "the printed checks work however coarsely they're rounded" (
+  sample: Sample,
+  region: Region,
+  slack: Slack,
+) with scenarios {
+  with_tool(() => {
+    for places in 0..=3 {
+      expect_checks_to_work(sample.source(), region.text(), "{slack.tolerance}", places)
+    }
+  })
 }
 
 test "--decimals has to be a whole number from 0 to 15, or no test is run" with scenarios {
