@@ -64,7 +64,7 @@ pub fn fewest(survivors: [Mutant], gauge: Gauge) -> List<Check> {
 // Says that a check is of a corner, that the original meets it, and that it names what it catches.
 spec fn is_true(check: Check, survivors: [Mutant], gauge: Gauge) -> Bool {
   (any corner in gauge.corners { identical(corner, check.corner) })
-    and check.target == gauge.original.value.transform_point(check.corner)
+    and identical(check.target, gauge.original.value.transform_point(check.corner))
     and check.target.is_finite()
     and check.caught
       == survivors.filter(mutant => gauge.catches(check.corner, mutant)).map(mutant => mutant.id)
@@ -143,6 +143,17 @@ fn covers(set: Corners, catchers: [Corners]) -> Bool {
 // Returns the fewest checks, with their targets rounded. If a test with those would fail on the
 // original or miss a survivor that matters, each gets as many more places as it needs.
 pub fn rounded(survivors: [Mutant], gauge: Gauge, places: Places) -> List<Check> {
+  // Rounding never makes the original fail a check, or lets a survivor that matters get past them.
+  claim every check in result { spares_original(check, gauge) }
+  claim every mutant in survivors {
+    gauge.tolerates(mutant) or any check in result { kills(check, mutant, gauge) }
+  }
+
+  claim result.size == fewest(survivors, gauge).size
+  claim every index, check in fewest(survivors, gauge) {
+    is_rounding_of(result[index], check, places)
+  }
+
   full = fewest(survivors, gauge)
   as_asked = full.map(check => check.rounded_to(places))
   if surely_work(as_asked, survivors.filter(mutant => not gauge.tolerates(mutant)), gauge) {
@@ -152,7 +163,30 @@ pub fn rounded(survivors: [Mutant], gauge: Gauge, places: Places) -> List<Check>
   full.map(check => shortest_that_works(check, survivors, gauge, places))
 }
 
+spec fn spares_original(check: Check, gauge: Gauge) -> Bool {
+  identical(check.target, gauge.original.value.transform_point(check.corner))
+    or gauge.is_met_by(gauge.original.value, check.corner, check.target)
+}
+
+spec fn kills(check: Check, mutant: Mutant, gauge: Gauge) -> Bool {
+  not gauge.is_met_by(mutant.matrix, check.corner, check.target)
+}
+
+// Says that only the target has changed, if anything has, and that it has at least `places`.
+spec fn is_rounding_of(check: Check, full: Check, places: Places) -> Bool {
+  identical(check.corner, full.corner)
+    and check.caught == full.caught
+    and (identical(check.target, full.target)
+      or any count in places..=15 { identical(check.target, full.rounded_to(count).target) })
+}
+
 fn shortest_that_works(check: Check, survivors: [Mutant], gauge: Gauge, places: Places) -> Check {
+  proved require identical(check.target, gauge.original.value.transform_point(check.corner))
+  claim spares_original(result, gauge) and is_rounding_of(result, check, places)
+  claim every mutant in survivors {
+    if gauge.catches(check.corner, mutant) { kills(result, mutant, gauge) }
+  }
+
   caught = survivors.filter(mutant => gauge.catches(check.corner, mutant))
   for count in places..=rounding.max_places {
     tried = check.rounded_to(count)

@@ -161,15 +161,29 @@ pub fn Gauge.tolerates(self, mutant: Mutant) -> Bool {
   not @corners.any(corner => @catches(corner, mutant))
 }
 
+// Says that a matrix passes a check that a point goes to `target`, in 64-bit floats.
+pub spec fn Gauge.is_met_by(self, matrix: Transform, point: Vector, target: Vector) -> Bool {
+  @tolerance is some(most) and length_of(matrix.transform_point(point) - target) <= most
+}
+
 // Says whether the original passes a check that a point goes to `target`, however the test rounds.
 pub fn Gauge.surely_passes(self, point: Vector, target: Vector) -> Bool {
-  @tolerance is some(most) and miss(@original.value, point, target) + @finest_tolerance() <= most
+  claim if result { @is_met_by(@original.value, point, target) }
+
+  @is_clearly_within(miss(@original.value, point, target)) == true
 }
 
 // Says whether a mutant fails such a check, or overflows on it, however the test rounds.
 pub fn Gauge.surely_fails(self, point: Vector, target: Vector, mutant: Mutant) -> Bool {
-  not (@tolerance is some(most)
-    and miss(mutant.matrix, point, target) - @finest_tolerance() <= most)
+  claim if result { not @is_met_by(mutant.matrix, point, target) }
+
+  @is_clearly_within(miss(mutant.matrix, point, target)) == false
+}
+
+// Returns none if there's no tolerance, or the distance is so near it that rounding could decide.
+fn Gauge.is_clearly_within(self, distance: F64) -> Bool? {
+  most = try @tolerance
+  if (distance - most).abs() < @finest_tolerance() { none } else { distance <= most }
 }
 
 // Returns the distance that a test would find, by applying each matrix to the point.

@@ -99,6 +99,7 @@ fn gauge_for(original: Pipeline, options: GaugeOptions) -> Gauge? {
   }
 
   claim if succeeds { (result is none) == (options.box is none) }
+  claim if options.decimals is not none and options.tolerance is none { fails }
 
   if options.tolerance is none and options.decimals is not none {
     fail bad_input("--decimals needs --tolerance")
