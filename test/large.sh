@@ -42,3 +42,11 @@ BEGIN { split(ENVIRON["MUTANT_MATRIX"], m, " ") }
 END
 "$PROGRAM" run long.pipeline $options --jobs 32 -- env LC_ALL=C awk -f checks.awk checks > out
 tail -n 1 out | diff tolerated -
+
+# So does one whose checks are rounded, though whole numbers would be too coarse for this tolerance.
+options='--box -1,-2,-3,4,5,6 --tolerance 0.001 --decimals 0'
+"$PROGRAM" list long.pipeline $options | grep '^check: ' > checks
+if grep -E '\.[0-9]{5}' checks; then exit 1; fi
+sed 's/<= 5/<= 0.001/' checks.awk > fine.awk
+"$PROGRAM" run long.pipeline $options --jobs 32 -- env LC_ALL=C awk -f fine.awk checks > out
+grep -qx '1250 mutants: 1125 killed, 0 survived, 125 equivalent, 0 timed out' out
