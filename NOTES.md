@@ -81,5 +81,6 @@
   tolerance, as 0.1 does with 0.1, may go either way. Rules 10 and 11 allow that.
 - Rounded checks have to keep rule 11 with room to spare for a test's own rounding, which is the
   finest tolerance that would be accepted. So one that's off by exactly the tolerance gets more places.
-- A rounded check may also fail on a tolerated survivor, or on one that its line doesn't name.
+- A check names what its corner catches, before rounding. Once it's rounded, it may also fail on
+  another survivor, even a tolerated one, or leave one that it names to another check.
 - A rounded number keeps the usual notation, so 0.0000001 is written `1e-7`.
