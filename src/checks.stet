@@ -5,7 +5,7 @@ import ./mutation { Id }
 import ./pipeline { Vector }
 import ./rounding { Places }
 
-// `target` is where the original puts the corner, which may have been rounded.
+// `target` is where the original puts the corner, either in full or rounded.
 pub data Check { corner: Vector, target: Vector, caught: List<Id> }
 
 // A set of corners, with the first in the highest bit. So of two sets of one size, the one whose
