@@ -65,3 +65,82 @@ No bug was found. Six cases that could hurt a user are listed below, for the own
    `a = quat 0 0 1 2 # turn\rb = translate 1 2 3\rc = compose a b\r` is read as one step, with no warning.
    A test that only checks that the fifth number of the matrix is positive scores 100% on it, and 50%
    with LF. Without the comment, the file is refused. Should a lone CR always be refused, or end a line?
+
+## 2027-01-07, at 5d381a2
+A second review, of what the first left out. No bug was found. Five more cases are listed for the owner
+to decide, numbered on from the six above, which are still open.
+
+### What was tried
+- 12,000 pipelines that were built to have equivalent mutants, from inverses, shared axes, quarter turns,
+  exact unit quaternions, shared steps and repeated squaring. Of their 92,000 mutants, 41,000 were
+  called equivalent. Against a 90-digit model, no survivor had the original's transform, and no equivalent
+  one was off by 1e-8 of the largest entry.
+- The checks of 9,000 of those, half at 1.01 times the finest tolerance, in a test that works out its
+  own matrix from the steps, with radians and quaternions. None failed on the original or missed a survivor.
+- 12,000 copies of the turret with odd bytes or extreme numbers, and with steps named `normalize`,
+  `original` and `12`. There was no panic, no lost step, and no verdict that depended on a name.
+- A real terminal: Ctrl-C, Ctrl-\, Ctrl-Z for longer than the timeout, a run in the background, and tests
+  that use `/dev/tty`. A second Ctrl-C while tests are being stopped leaves the temporary folder.
+- Signals to the tool's whole process group, tests that signal their own group or parent, and timeouts
+  of tests behind `make` or a wrapper script. Nothing was left running.
+- What a test inherits (arguments, variables, descriptors, signals and `PATH`), a pipeline that's read
+  from a pipe or through a link, and an output that's full or closed.
+- The 24 given cases, which all pass.
+
+### For the owner to decide, worst first
+7. **A timeout can turn later survivors into kills, even with `--jobs 1`.** README.md says that one job
+   rules out clashes. But this test, which does clean up after a pass or a failure, gets no chance to
+   when it's sent SIGTERM:
+
+       import os, time
+       os.mkdir("out")
+       try:
+           if os.environ["MUTANT_ID"] == "1-swap-order": time.sleep(9)
+       finally:
+           os.rmdir("out")
+
+   On `a = euler zyx 10 20 30` it checks nothing, and scores 0/5. With `--jobs 1 --timeout 1s` it scores
+   4/5 with no warning, though the exit code is still 1. Trying the original again at the end, as case 1
+   asks, would notice this.
+
+8. **Tests that share a helper get false kills, since it's killed when the test that started it ends.**
+   Build servers and compiler caches are started that way. On the same pipeline, `sh test.sh` with
+
+       flock -o lock sh -c 'kill -0 $(cat pid) || { sleep 20 & echo $! > pid; }'
+       helper=$(cat pid)
+       [ $MUTANT_ID != 1-swap-order ] && sleep 0.5 && kill -0 $helper
+
+   scores 1/5 with `--jobs 1`, and 4/5 with `--jobs 5`, with no warning. Five copies that are started
+   together from a shell give the right answers. Trying the original again wouldn't notice this.
+   NOTES.md allows the killing, and README.md doesn't mention it. Should leftovers live until the run
+   ends, or should README.md say to start such a helper first?
+
+9. **Without `--`, the tool silently takes the test's own options.** `run my.pipeline sh test.sh -t 5s -- x`
+   runs `sh test.sh x`, so it scores another test than the one that was typed. With `-h` after the
+   command, it prints its help and exits with 0. The help says to put `--` first. Should it be required?
+
+10. **The time before any test starts grows with the square of the steps, and nothing is printed.** For
+    the chain in test/large.sh, `list` takes 17 s at 2,001 steps and 97 s at 5,001, in a release build.
+    At 10,001 it was stopped after 400 s. Only a generated pipeline would be so long. Is that size wanted?
+
+11. **Rules 1 and 2 give way at extreme sizes,** as NOTES.md says that they may. With
+
+        a = euler zyx 0 0 30
+        b = scale 1e13 1 1
+        c = compose a b
+        r = euler zyx 10 20 30
+        e = compose c r
+
+    `1-negate-angle-3` changes an entry by 0.883, and is called equivalent. It's a real change at 1e12. With
+
+        a = translate 1e17 0 0
+        f = scale 0 1 1
+        b = compose a f
+        r = euler zyx 10 20 30
+        s = euler xyz -30 -20 -10
+        c = compose b r
+        d = compose c s
+        e = compose d f
+
+    `3-swap-order` has the original's transform, and is listed with a DIFFERENCE of 8. It's equivalent at
+    1e14. Should such pipelines be refused?
