@@ -98,6 +98,17 @@ fn fake_test(program: Str) -> u8 {
       Watcher.unlock()
       0
     }
+    "litters" => {
+      // Nor does this. It keeps the lock if it's told to, or if it's stopped on the id it's given.
+      if not Watcher.lock() {
+        Console.print("the lock is taken")
+        return 1
+      }
+
+      if Env.args().any(argument => argument == id) { _ = tasks.sleep(1h) }
+      if not Env.args().any(argument => argument == "always") { Watcher.unlock() }
+      0
+    }
     "told" => {
       // The arguments are an id and what to do on it, for each mutant.
       words = Env.args().map(argument => "{argument}")
@@ -397,6 +408,27 @@ test "nothing is scored unless the test passes on the original" with scenarios {
       exit_code: 3,
       stderr: "transmute: the test takes over 2s on the original pipeline\n",
     }
+  })
+}
+
+fn no_longer_passes(reason: Str, output: Str) -> CommandResult {
+  CommandResult {
+    exit_code: 3,
+    stderr: "transmute: the test no longer passes on the original pipeline. "
+      + "After the mutants, it {reason}\n  {output}\n",
+  }
+}
+
+test "a test that only passes once, or until it times out, gets no score" with scenarios {
+  arguments = each(
+    "--jobs 1 -- litters always",
+    "--jobs 4 -- litters always",
+    "--jobs 1 --timeout 2s -- litters 1-swap-order",
+  )
+  with_tool(() => {
+    scenarios.write_file("tilt", "a = euler zyx 10 20 30\n")
+    expect run_command("run tilt {arguments}")
+      == no_longer_passes("fails with exit code 1", "the lock is taken")
   })
 }
 
