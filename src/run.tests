@@ -16,6 +16,7 @@ import ./samples { Region, Sample }
 port Watcher {
   begin(id: Str)
   end()
+  run_count() -> Int
   runs_of(id: Str) -> Int
   lock() -> Bool  // Returns false if it's taken.
   unlock()
@@ -38,6 +39,8 @@ Watch is Watcher {
   }
 
   fn end(edit self) { @running -= 1 }
+
+  fn run_count(self) -> Int { @ids.size }
 
   fn runs_of(self, id: Str) -> Int { @ids.count(seen => seen == id) }
 
@@ -128,6 +131,20 @@ fn fake_test(program: Str) -> u8 {
       _ = tasks.sleep(200ms * (at % 7))
       Watcher.end()
       if behavior == "hangs" { _ = tasks.sleep(2.5s) }
+      if behavior == "rejects" { 1 } else { 0 }
+    }
+    "breaks" => {
+      // The arguments are how many of its runs work, what it does on each one after those, and then
+      // an id and what to do on it, for each mutant.
+      words = Env.args().map(argument => "{argument}")
+      is_broken = Watcher.run_count() >= (words[0].to_int() else panic("it's a count"))
+      at = if is_broken { 0 } else { words.find(id) else -1 }
+      behavior = if at < 0 { "passes" } else { words[at + 1] }
+      Watcher.begin(id)
+      Console.print("run {Watcher.run_count()}")
+      _ = tasks.sleep(100ms * (id.size % 7))
+      Watcher.end()
+      if behavior == "hangs" { _ = tasks.sleep(1h) }
       if behavior == "rejects" { 1 } else { 0 }
     }
     "notes" => {
@@ -429,6 +446,45 @@ test "a test that only passes once, or until it times out, gets no score" with s
     scenarios.write_file("tilt", "a = euler zyx 10 20 30\n")
     expect run_command("run tilt {arguments}")
       == no_longer_passes("fails with exit code 1", "the lock is taken")
+  })
+}
+
+type WorkingRuns = Int where 1 <= it <= 8
+
+test "whenever a test breaks, a kill needs a last pass on the original, alone" (
+  behaviors: [Behavior; 5],
+  working_runs: WorkingRuns,
+  hangs_once_broken: Bool,
+  jobs: FewJobs,
+) with scenarios {
+  // The first is equivalent.
+  labels = ["swap-order", "transpose", "negate-angle-1", "negate-angle-2", "negate-angle-3"]
+  broken: Behavior = if hangs_once_broken { :hangs } else { :rejects }
+  var told = ""
+  for index, label in labels { told.add(" 1-{label} {behaviors[index].name}") }
+
+  with_tool(() => {
+    result = run_command("run turn -j {jobs} -t 2s -- breaks {working_runs} {broken.name}{told}")
+    var has_failure = false
+    for index, label in labels {
+      was_working = Watcher.ids.first_items(working_runs).has("1-{label}")
+      if (if was_working { behaviors[index] } else { broken }) == :rejects { has_failure = true }
+    }
+
+    count = Watcher.ids.size
+    if has_failure {
+      expect count == if jobs == 1 { 7 } else { 8 }
+      expect Watcher.ids[count - 1] == "original" and Watcher.was_last_alone
+    } else {
+      expect count == 6
+    }
+
+    if has_failure and count > working_runs {
+      reason = if hangs_once_broken { "takes over 2s" } else { "fails with exit code 1" }
+      expect result == no_longer_passes(reason, "run {count}")
+    } else {
+      expect result.stderr == "" and result.stdout.contains("score: ")
+    }
   })
 }
 

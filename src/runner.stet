@@ -46,6 +46,12 @@ pub fn test_mutants(original: Pipeline, mutants: [Mutant], plan: Plan) -> List<F
   claim before run_mutants(_, _, _, used, _) { identical(used, plan) }
   claim if succeeds { are_findings_of(result, mutants) }
 
+  // A failure only counts if the test passed on the original both before and after it.
+  claim if succeeds and any finding in result { finding.outcome == :failed } {
+    after run_mutants(_, _, _, _, _) returned _ { check_original returned _ }
+      and after check_failure(_, _, _, _, _) returned _ { check_original returned _ }
+  }
+
   // If tests may have run side by side and any failed, there are only results once one of those has
   // been tried alone. That run changes no finding, and there's no other extra run.
   claim if succeeds and plan.jobs > 1 {
