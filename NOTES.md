@@ -13,10 +13,11 @@
    score's denominator leaves out just the equivalent ones.
 4. A mutant's id comes only from its step's index and its operator, so it's the same on every run,
    and no two mutants share one.
-5. A mutant is called killed only if my test passed on the original and then failed on that mutant.
+5. A mutant is called killed only if my test failed on it, and passed on the original both before and
+   after the mutants.
 6. No more tests run at once than I asked for, and none is left running when the tool ends.
 7. If my test fails on a mutant and then passes on it alone, I get no score.
-8. The extra run never changes a verdict or a count in a report.
+8. The extra runs never change a verdict or a count in a report.
 9. Underflow never hides a real change in a pipeline that's accepted.
 10. A survivor that moves any point of my box by more than my tolerance is never tolerated.
 11. If I add the printed checks to my test, with that tolerance, it passes on the original and fails
@@ -62,7 +63,7 @@
 - A step's name has only ASCII letters, digits and `_`, and no two steps share one.
 - The test has no input and its output is dropped, except that up to its last 20 lines are shown if
   it doesn't pass on the original.
-- The mutant for the extra run is chosen by DIFFERENCE as it's printed, so two that agree to three
+- The mutant that's tried again is chosen by DIFFERENCE as it's printed, so two that agree to three
   digits tie.
 - Timeouts are checked between starts. A test that ends after its timeout, but before the next check,
   keeps its own result.

@@ -140,12 +140,19 @@ fn show(original: Pipeline, id: Text?, options: ShowOptions) {
 }
 
 fn explain(error: runner.Error, plan: runner.Plan) -> Failure {
+  broke = "the test no longer passes on the original pipeline. After the mutants, it"
   match error {
-    :original_failed(code, output) => {
+    :original_failed(:before_mutants, code, output) => {
       no_results("the test fails on the original pipeline, with exit code {code}", output)
     }
-    :original_timed_out(output) => {
+    :original_timed_out(:before_mutants, output) => {
       no_results("the test takes over {plan.timeout} on the original pipeline", output)
+    }
+    :original_failed(:after_mutants, code, output) => {
+      no_results("{broke} fails with exit code {code}", output)
+    }
+    :original_timed_out(:after_mutants, output) => {
+      no_results("{broke} takes over {plan.timeout}", output)
     }
     :passed_alone(id) => no_results(
       "the test failed on {id.label()} and then passed on it alone, "

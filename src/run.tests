@@ -234,7 +234,8 @@ test "tests run several at once, up to --jobs, and each keeps its own verdict" w
     expect Watcher.most_running == min(jobs, 11)
     expect Watcher.ids[0] == "original"
     expect Set.of(Watcher.ids[..12]).size == 12
-    expect Watcher.ids[12..].join(" ") == if jobs == 1 { "" } else { "3-negate-angle-2" }
+    expect Watcher.ids[12..].join(" ")
+      == if jobs == 1 { "original" } else { "3-negate-angle-2 original" }
     expect result.stdout.lines()
         .filter(line => line.contains("  killed  "))
         .map(line => line.cut(' ').0)
@@ -485,6 +486,17 @@ test "whenever a test breaks, a kill needs a last pass on the original, alone" (
     } else {
       expect result.stderr == "" and result.stdout.contains("score: ")
     }
+  })
+}
+
+test "a signal during the last run leaves no score, and no mutant on the disk" with scenarios {
+  with_tool(() => {
+    process = start_command("run turn -j 1 -- breaks 6 hangs 1-transpose rejects")
+    expect scenarios.becomes_true(10s, () => Watcher.ids.size == 7)
+    process.signal(:term)
+    expect process.wait_for_exit(1s) == 143
+    expect process.stdout() == "" and process.stderr() == "transmute: interrupted\n"
+    expect scenarios.count_files_containing("turn = euler") == 1
   })
 }
 

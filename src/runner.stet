@@ -1,5 +1,5 @@
 // Runs the user's test command on the original pipeline, and then on its mutants, several at a
-// time.
+// time. If it failed on any, it ends with the original again.
 import children { Children }
 import exec
 import io
@@ -16,10 +16,13 @@ pub type Jobs = Int where it >= 1, "has to be at least 1"
 
 pub data Plan { command: Words, jobs: Jobs, timeout: Duration }
 
+// When the test is run on the original.
+pub type Stage = before_mutants | after_mutants
+
 // The reasons that a run gives no verdicts. `output` is the end of what the test printed.
 pub type Error =
-  | original_failed(exit_code: Int, output: Text)
-  | original_timed_out(output: Text)
+  | original_failed(Stage, exit_code: Int, output: Text)
+  | original_timed_out(Stage, output: Text)
   | passed_alone(Id)
   | not_run(reason: Text)
   | interrupted
@@ -38,7 +41,7 @@ pub spec fn are_findings_of(findings: [Finding], mutants: [Mutant]) -> Bool {
 pub fn test_mutants(original: Pipeline, mutants: [Mutant], plan: Plan) -> List<Finding> {
   proved require mutants.map(mutant => mutant.id) == mutation.ids(original)
   claim before run_mutants(_, _, _, _, _) { check_original returned _ }
-  claim before check_original(_, tested, _, _) { identical(tested, original) }
+  claim before check_original(_, tested, _, _, _) { identical(tested, original) }
   claim before run_mutants(_, mutated, _, _, _) { identical(mutated, original) }
 
   // The original and every mutant get the same command and timeout, and `jobs` is the caller's.
@@ -53,7 +56,7 @@ pub fn test_mutants(original: Pipeline, mutants: [Mutant], plan: Plan) -> List<F
   }
 
   // If tests may have run side by side and any failed, there are only results once one of those has
-  // been tried alone. That run changes no finding, and there's no other extra run.
+  // been tried alone. That run changes no finding.
   claim if succeeds and plan.jobs > 1 {
     every finding in result { finding.outcome != :failed } or check_failure returned _
   }
@@ -66,8 +69,13 @@ pub fn test_mutants(original: Pipeline, mutants: [Mutant], plan: Plan) -> List<F
       }
   }
 
+  // There are no extra runs but those two, and none at all unless the test failed on a mutant.
   claim if succeeds {
-    start.calls.size <= mutants.size + if plan.jobs > 1 { 2 } else { 1 }
+    start.calls.size <= mutants.size + if plan.jobs > 1 { 3 } else { 2 }
+  }
+
+  claim if succeeds and every finding in result { finding.outcome != :failed } {
+    start.calls.size <= mutants.size + 1
   }
 
   claim run_mutants.calls.size <= 1
@@ -78,10 +86,14 @@ pub fn test_mutants(original: Pipeline, mutants: [Mutant], plan: Plan) -> List<F
   io.with_temp_folder(folder => {
     var running = Running.new(max_queued_bytes: 0)
     {
-      check_original(edit running, original, plan, folder)
+      check_original(edit running, original, plan, folder, :before_mutants)
       findings = run_mutants(edit running, original, mutants, plan, folder)
-      if plan.jobs > 1 and scoring.find_smallest_failure(findings) is some(index) {
-        check_failure(edit running, original, findings[index].mutant.id, plan, folder)
+      if scoring.find_smallest_failure(findings) is some(index) {
+        if plan.jobs > 1 {
+          check_failure(edit running, original, findings[index].mutant.id, plan, folder)
+        }
+
+        check_original(edit running, original, plan, folder, :after_mutants)
       }
 
       findings
@@ -92,8 +104,15 @@ pub fn test_mutants(original: Pipeline, mutants: [Mutant], plan: Plan) -> List<F
   })
 }
 
-// Fails unless the test passes on the original. A test that always failed would kill every mutant.
-fn check_original(edit running: Running, original: Pipeline, plan: Plan, folder: Path) {
+// Fails unless the test passes on the original. A test that always failed would kill every mutant,
+// and one that broke partway would kill the rest.
+fn check_original(
+  edit running: Running,
+  original: Pipeline,
+  plan: Plan,
+  folder: Path,
+  stage: Stage,
+) {
   claim before start(_, _, _, tested, _, _, _) { identical(tested, original) }
   claim start.calls.size <= 1
   claim if succeeds { outcome_of returned :passed }
@@ -111,8 +130,8 @@ fn check_original(edit running: Running, original: Pipeline, plan: Plan, folder:
       :output(_, bytes) => output = (output + bytes).last_items(kept_output_bytes)
       :exited(_, ended) => match outcome_of(ended.status) {
         :passed => return
-        :failed => fail Error.original_failed(ended.code(), output.utf8_lossy())
-        :timed_out => fail Error.original_timed_out(output.utf8_lossy())
+        :failed => fail Error.original_failed(stage, ended.code(), output.utf8_lossy())
+        :timed_out => fail Error.original_timed_out(stage, output.utf8_lossy())
       }
       :error(_, _) | :writable(_) => {}
     }
@@ -170,7 +189,7 @@ fn run_mutants(
   // A test is only started while fewer than `jobs` have yet to end.
   claim before start(_, _, _, _, _, _, _) { start.calls.size - exits_seen() < plan.jobs }
 
-  // None is left running beside the extra run.
+  // None is left running beside an extra run.
   claim if succeeds { start.calls.size <= mutants.size <= exits_seen() }
 
   var outcomes = Map<Int, Outcome>(), started = 0

@@ -59,7 +59,10 @@ fn outcomes_of(scripts: [Script], jobs: Jobs, start_takes: Duration) -> List<Out
   sim.set_max_delay(0ms)
   Exec.register_once("check", Script {})  // This is the run on the original.
   for script in scripts { Exec.register_once("check", script) }
-  Exec.register("check", Script { code: 1 })  // This is the extra run on a mutant that failed.
+
+  // These are the extra runs, on a mutant that failed and then on the original.
+  if jobs > 1 { Exec.register_once("check", Script { code: 1 }) }
+  Exec.register("check", Script {})
   original = parser.parse("turn = euler zyx 10 20 30")
   plan = Plan { command: ["check"], jobs, timeout: 1s }
   with Disk = SlowSaves { each_takes: start_takes } {

@@ -68,6 +68,12 @@ expect_exit 3 "$PROGRAM" run turn.pipeline --jobs 3 -- sh -c '
 expect_text err 'Try --jobs 1'
 [ ! -s out ]
 
+# Nor does a test that only passes once.
+expect_exit 3 "$PROGRAM" run turn.pipeline --jobs 1 -- mkdir once
+expect_text err 'no longer passes on the original'
+expect_text err 'mkdir: '
+[ ! -s out ]
+
 # A test has no input, and what it prints stays out of the report.
 expect_exit 1 "$PROGRAM" run turn.pipeline -- \
   sh -c 'echo noise; echo noise >&2; ! read -r line' < turn.pipeline
