@@ -887,3 +887,57 @@ test "--decimals doesn't round what the test is given" with scenarios {
     expect given.size == 12 and Watcher.ids == given + given
   })
 }
+
+// Swapping step 3 moves every point by 8e-6, which errors in the 12th digit of step 4 could
+// explain.
+const far_mirror = """
+  a = translate 0.000004 0 0
+  b = scale -1 1 1
+  c = compose a b
+  d = translate 6378137 0 0
+  e = compose c d
+  """
+
+fn exceeded_by(label: Str, distance: Str) -> CommandResult {
+  CommandResult {
+    exit_code: 2,
+    stderr: "transmute: --tolerance is so fine that the equivalent mutant {label} could fail a check. "
+      + "It moves a corner by about {distance}\n",
+  }
+}
+
+test "a tolerance that an equivalent mutant exceeds is refused, before any test is run"
+    with scenarios {
+  (source, box, refusal) = each(
+    (far_mirror, "0,0,0,1,1,1", exceeded_by("3-swap-order", "8e-06")),
+    (
+      "r = quat 0 0 0.707106781187 0.707106781187 normalize",
+      "6378137,0,0,6378138,1,1",
+      exceeded_by("1-drop-normalization", "1.15e-05"),
+    ),
+  )
+  with_tool(() => {
+    scenarios.write_file("far", source)
+    expect run_command("list far --box {box} --tolerance 1e-6") == refusal
+    expect run_command("run far --box {box} --tolerance 1e-6 -- uneven") == refusal
+    expect Watcher.ids.is_empty()
+  })
+}
+
+test "a wider tolerance is accepted, and the mutant is still equivalent" with scenarios {
+  expected = """
+    MUTANT        DIFFERENCE  SHIFT     CHANGED STEP
+    3-swap-order  none        none      c = compose b a
+    5-swap-order  1.28e+07    1.28e+07  e = compose d c
+
+    2 mutants, 1 equivalent
+    tolerated: none
+    check: 0 0 0 goes to 6378136.999996 0 0, which catches 5-swap-order
+
+    """
+  with_tool(() => {
+    scenarios.write_file("far", far_mirror)
+    expect run_command("list far --box 0,0,0,1,1,1 --tolerance 1e-5")
+      == CommandResult { stdout: expected }
+  })
+}
