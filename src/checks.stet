@@ -44,6 +44,13 @@ pub fn fewest(survivors: [Mutant], gauge: Gauge) -> List<Check> {
     gauge.tolerates(mutant) or any check in result { gauge.catches(check.corner, mutant) }
   }
 
+  // No check fails on a mutant that's within the tolerance.
+  claim every check in result {
+    every mutant: Mutant {
+      if gauge.tolerates(mutant) { not kills(check, mutant, gauge) }
+    }
+  }
+
   claim every set: Corners {
     if catches_all(set, survivors, gauge) { result.size <= set.count_ones() }
   }

@@ -161,6 +161,14 @@ pub fn Gauge.tolerates(self, mutant: Mutant) -> Bool {
   not @corners.any(corner => @catches(corner, mutant))
 }
 
+// Says that if a mutant is called equivalent, it keeps every corner within any tolerance that's
+// given.
+pub spec fn allows_verdict(gauge: Gauge?, mutant: Mutant) -> Bool {
+  if mutant.is_equivalent and gauge is some(given) and given.tolerance is not none {
+    given.tolerates(mutant)
+  }
+}
+
 // Says that a matrix passes a check that a point goes to `target`, in 64-bit floats.
 pub spec fn Gauge.is_met_by(self, matrix: Transform, point: Vector, target: Vector) -> Bool {
   @tolerance is some(most) and length_of(matrix.transform_point(point) - target) <= most

@@ -9,6 +9,8 @@ import ./rounding { Places }
 import ./scoring { Finding, Score }
 
 pub fn listing(mutants: [Mutant], gauge: Gauge? = none, places: Places? = none) -> Text {
+  proved require every mutant in mutants { gauges.allows_verdict(gauge, mutant) }
+
   var rows: List<List<Text>> = [["MUTANT"] + change_headings(gauge)]
   for mutant in mutants { rows.push([mutant.id.label()] + change_cells(mutant, gauge)) }
 
@@ -18,6 +20,8 @@ pub fn listing(mutants: [Mutant], gauge: Gauge? = none, places: Places? = none) 
 }
 
 pub fn results(findings: [Finding], gauge: Gauge? = none, places: Places? = none) -> Text {
+  proved require every finding in findings { gauges.allows_verdict(gauge, finding.mutant) }
+
   var rows: List<List<Text>> = [["MUTANT", "VERDICT"] + change_headings(gauge)]
   for finding in findings {
     mutant = finding.mutant
