@@ -26,6 +26,7 @@
 13. With `--decimals N`, a printed coordinate is within half a unit, in the Nth decimal place, of the
     full one.
 14. `--decimals` changes no verdict, count or score, and the same survivors are tolerated.
+15. With a tolerance that's accepted, no equivalent mutant moves a corner of my box past it.
 
 ## Other rules
 - The score is rounded down to a tenth of a percent. If no mutant changes the transform, there's no
@@ -80,8 +81,12 @@
 - The numbers of `--box` have no spaces around them.
 - A corner is judged by where the two matrices put it, in 64-bit floats. So a shift that ties with the
   tolerance, as 0.1 does with 0.1, may go either way. Rules 10 and 11 allow that.
-- Rounded checks have to keep rule 11 with room to spare for a test's own rounding, which is the
-  finest tolerance that would be accepted. So one that's off by exactly the tolerance gets more places.
+- The equivalent mutant that gets a tolerance refused is chosen by those same distances, so only equal
+  floats tie. The message gives its distance to three digits, so go a little above that. One that
+  overflows on a corner counts as the farthest, and gets every tolerance refused.
+- A tolerance that's under the limit for rounding is refused for that, before any mutant is made.
+- Rounded checks have to keep rule 11 with room to spare for a test's own rounding, which is that
+  limit. So one that's off by exactly the tolerance gets more places.
 - A check names what its corner catches, before rounding. Once it's rounded, it may also fail on
   another survivor, even a tolerated one, or leave one that it names to another check.
 - A rounded number keeps the usual notation, so 0.0000001 is written `1e-7`.

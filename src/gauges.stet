@@ -4,6 +4,7 @@ import vectors { vec3 }
 import extra/space
 import ./equivalence { Estimate }
 import ./mutants { Mutant }
+import ./mutation { Id }
 import ./parser
 import ./pipeline { Vector }
 import ./transform { Transform }
@@ -23,6 +24,7 @@ pub type Error =
   | corner_overflows(Vector)
   | tolerance_not_positive
   | tolerance_too_fine(limit: F64)
+  | equivalent_too_far(Id, distance: F64)
 
 pub fn Error.message(self) -> Text {
   match self {
@@ -34,6 +36,13 @@ pub fn Error.message(self) -> Text {
     :tolerance_too_fine(limit) => {
       "--tolerance is so fine that rounding alone could fail a check. "
         + "The limit for this pipeline and box is about {printf.format_double(limit, 'g', 3)}"
+    }
+    :equivalent_too_far(id, distance) if not distance.is_finite() => {
+      "--tolerance can't be met, since the equivalent mutant {id.label()} overflows on a corner"
+    }
+    :equivalent_too_far(id, distance) => {
+      "--tolerance is so fine that the equivalent mutant {id.label()} could fail a check. "
+        + "It moves a corner by about {printf.format_double(distance, 'g', 3)}"
     }
   }
 }
@@ -167,6 +176,28 @@ pub spec fn allows_verdict(gauge: Gauge?, mutant: Mutant) -> Bool {
   if mutant.is_equivalent and gauge is some(given) and given.tolerance is not none {
     given.tolerates(mutant)
   }
+}
+
+// Fails if an equivalent mutant puts a corner past the tolerance. That can happen since equivalence
+// allows errors in the 12th digit, and `read` only allows for those in the 14th.
+pub fn Gauge.check_equivalents(self, mutants: [Mutant]) {
+  claim succeeds == every mutant in mutants { allows_verdict(self, mutant) }
+
+  if @tolerance is none { return }
+  too_far = mutants.filter(mutant => mutant.is_equivalent and not @tolerates(mutant))
+  if too_far.max_by(mutant => @farthest_distance(mutant)) is some(worst) {
+    fail Error.equivalent_too_far(worst.id, @farthest_distance(worst))
+  }
+}
+
+// Unlike `shift`, this is what a test would find, rounding and all. It's infinite on an overflow.
+fn Gauge.farthest_distance(self, mutant: Mutant) -> F64 {
+  var farthest = 0.0
+  for corner in @corners {
+    farthest = max(farthest, @distance_at(corner, mutant.matrix))
+  }
+
+  if farthest.is_finite() { farthest } else { F64.infinity() }
 }
 
 // Says that a matrix passes a check that a point goes to `target`, in 64-bit floats.

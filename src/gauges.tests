@@ -188,3 +188,52 @@ test "even at the finest tolerance, the plain model passes a check at any corner
     expect (model.moved(original, corner) - target).length() <= gauge.finest_tolerance()
   }
 }
+
+fn refusal_for_equivalents(source: Str, box: Str, tolerance: Str?) -> Text {
+  all = mutants.generate(parser.parse(source))
+  gauge_of(source, box, tolerance).check_equivalents(all) catch Error(e) { return e.message() }
+  "accepted"
+}
+
+// All of these numbers are exact in floats, so distances can tie with each other and the tolerance.
+test "the first of the equivalent mutants that go farthest past the tolerance is named" {
+  (first, second, most) = (each(0, 2, 4, 6), each(0, 2, 4, 6), each(1..=6))
+  unit = 1.0 / 1048576.0
+  source = """
+    a = translate {F64(first) * unit / 2.0} 0 0
+    b = scale -1 1 1
+    c = compose a b
+    d = translate 0 {F64(second) * unit / 2.0} 0
+    e = scale 1 -1 1
+    f = compose d e
+    g = compose c f
+    h = translate 6378137 6378137 0
+    i = compose g h
+    """
+  refusal = refusal_for_equivalents(source, "0,0,0,1,1,1", "{F64(most) * unit}")
+  (label, farthest) = if first >= second {
+    ("3-swap-order", first)
+  } else {
+    ("6-swap-order", second)
+  }
+
+  if farthest <= most {
+    expect refusal == "accepted"
+  } else {
+    expect refusal.contains(" {label} ")
+    expect refusal.ends_with(" {printf.format_double(F64(farthest) * unit, 'g', 3)}")
+  }
+}
+
+const nearly_unit = "r = quat 0 0 0.707106781187 0.707106781187 normalize"
+
+test "the farthest corner counts, wherever it comes in the box" {
+  box = each("0,0,0,6378137,0,0", "-6378137,0,0,0,0,0", "0,-1e6,0,0,6378137,0")
+  expect refusal_for_equivalents(nearly_unit, box, "1e-6").ends_with(" 1.15e-05")
+  expect refusal_for_equivalents(nearly_unit, box, each(none, "1.2e-5")) == "accepted"
+}
+
+test "no tolerance is accepted if an equivalent mutant overflows on a corner" {
+  expect refusal_for_equivalents(nearly_unit, "0,0,0,1.797693134862e308,0,0", "1e308")
+    == "--tolerance can't be met, since the equivalent mutant 1-drop-normalization overflows on a corner"
+}

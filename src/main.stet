@@ -84,12 +84,18 @@ fn load(file: Path) -> Pipeline {
   original
 }
 
-fn mutants_of(original: Pipeline) -> List<Mutant> {
+fn mutants_of(original: Pipeline, gauge: Gauge?) -> List<Mutant> {
   proved require equivalence.estimate(original).flaw() is none, not underflow.occurs_in(original)
 
-  mutants.generate(original) catch e {
+  all = mutants.generate(original) catch e {
     fail bad_input("the mutant {e.id.label()} underflows, which could hide a change")
   }
+
+  if gauge is some(given) {
+    given.check_equivalents(all) catch e { fail bad_input(e.message()) }
+  }
+
+  all
 }
 
 fn gauge_for(original: Pipeline, options: GaugeOptions) -> Gauge? {
@@ -164,12 +170,19 @@ fn explain(error: runner.Error, plan: runner.Plan) -> Failure {
 }
 
 // A signal cancels the tests, so that they're stopped and the temporary folder is removed.
-fn test_until_signal(original: Pipeline, plan: runner.Plan) -> List<Finding> {
+fn test_until_signal(original: Pipeline, plan: runner.Plan, gauge: Gauge?) -> List<Finding> {
   proved require equivalence.estimate(original).flaw() is none, not underflow.occurs_in(original)
   claim if succeeds { runner.are_findings_of(result, mutants.generate(original)) }
+  claim if succeeds {
+    every finding in result { gauges.allows_verdict(gauge, finding.mutant) }
+  }
+
+  claim before runner.test_mutants(_, tested, _) {
+    every mutant in tested { gauges.allows_verdict(gauge, mutant) }
+  }
 
   // This never waits, so it wouldn't notice a signal that was being caught.
-  all = mutants_of(original)
+  all = mutants_of(original, gauge)
   (findings, received) = sockets.until_signal([:int, :term, :hup, :quit], 5s, () => {
     runner.test_mutants(original, all, plan)
   }) catch e {
@@ -188,14 +201,14 @@ fn test_until_signal(original: Pipeline, plan: runner.Plan) -> List<Finding> {
 fn run(original: Pipeline, plan: runner.Plan, gauge: Gauge?, places: Places?) -> u8 {
   proved require equivalence.estimate(original).flaw() is none, not underflow.occurs_in(original)
 
-  findings = test_until_signal(original, plan)
+  findings = test_until_signal(original, plan, gauge)
   print(report.results(findings, gauge, places))
   scoring.exit_code(findings, gauge)
 }
 
 fn execute(command: Command) -> u8 {
   claim if succeeds and command is :run(_, _, _, _) {
-    any test_until_signal(_, _) returned findings {
+    any test_until_signal(_, _, _) returned findings {
       any gauge_for(_, _) returned gauge {
         result == if scoring.are_all_caught_or_tolerated(findings, gauge) { 0 } else { 1 }
       }
@@ -203,8 +216,10 @@ fn execute(command: Command) -> u8 {
   }
 
   // The options are checked first, against the pipeline that's tested.
-  claim before test_until_signal(tested, _) {
-    any gauge_for(measured, _) returned _ { identical(measured, tested) }
+  claim before test_until_signal(tested, _, used) {
+    any gauge_for(measured, _) returned gauge {
+      identical(measured, tested) and identical(gauge, used)
+    }
   }
 
   match command {
@@ -217,7 +232,7 @@ fn execute(command: Command) -> u8 {
     :list(file, gauge_options) => {
       original = load(file.path())
       gauge = gauge_for(original, gauge_options)
-      print(report.listing(mutants_of(original), gauge, gauge_options.decimals))
+      print(report.listing(mutants_of(original, gauge), gauge, gauge_options.decimals))
     }
     :show(file, id, options) => show(load(file.path()), id, options)
   }
