@@ -525,6 +525,38 @@ test "a wrong command line is refused" with scenarios {
   with_tool(() => { expect run_command(arguments).exit_code == 2 })
 }
 
+fn needs_dashes() -> CommandResult {
+  CommandResult {
+    exit_code: 2,
+    stderr: "transmute: put -- before the command, as in: run my.pipeline -- make test (see --help)\n",
+  }
+}
+
+test "a test command that doesn't follow -- is refused, and nothing is run" with scenarios {
+  arguments = each(
+    "run half uneven -j 8 test",
+    "run half uneven test.sh -h",
+    "run half uneven test.sh -t 5s -- x",
+    "run half uneven -c true",
+    "run half uneven",
+    "run half -h uneven",
+    "run half",
+  )
+  with_tool(() => {
+    expect run_command(arguments) == needs_dashes()
+    expect Watcher.ids.is_empty()
+  })
+}
+
+test "run gives its help with or without --" with scenarios {
+  arguments = each("run --help", "run half -h", "run -j 2 half --help", "run half -h -- uneven")
+  with_tool(() => {
+    result = run_command(arguments)
+    expect result.exit_code == 0 and result.stdout.starts_with("usage: transmute run ")
+    expect Watcher.ids.is_empty()
+  })
+}
+
 test "a signal ends the run with no report, and leaves no mutant on the disk" with scenarios {
   // The files are the user's own, the tool's copy of it, and one for each mutant that's running.
   (waiting_on, file_count) = each(("original", 2), ("1-transpose", 3))
