@@ -153,6 +153,11 @@ fn fake_test(program: Str) -> u8 {
       Watcher.end()
       0
     }
+    "echoes" => {
+      Watcher.begin(Env.args().map(argument => " {argument}").join(""))
+      Watcher.end()
+      0
+    }
     "measures" => {
       // The arguments are a tolerance, and for each check a corner and where it should go.
       numbers = numbers_in(Env.args().map(argument => "{argument}").join(" "))
@@ -545,6 +550,43 @@ test "a test command that doesn't follow -- is refused, and nothing is run" with
   with_tool(() => {
     expect run_command(arguments) == needs_dashes()
     expect Watcher.ids.is_empty()
+  })
+}
+
+// Words that a test command may have, most of which mean something to the tool too.
+table Word    | text: Str {
+  plain       | "test"
+  number      | "8"
+  negative    | "-3"
+  dash        | "-"
+  dashes      | "--"
+  jobs        | "-j"
+  joined_jobs | "-j8"
+  timeout     | "--timeout=5s"
+  box         | "--box"
+  short_help  | "-h"
+  help        | "--help"
+  unknown     | "-c"
+}
+
+type FewWords = List<Word> where it.size <= 4
+
+test "the test gets every word of its command, or else nothing is run" (words: FewWords)
+    with scenarios {
+  texts = words.map(word => " {word.text}")
+  with_tool(() => {
+    scenarios.write_file("plain", "a = scale 1 2 3")
+    for start in ["run plain", "run -j 2 plain", "run plain --box -1,0,0,1,1,1 -t3s"] {
+      count = Watcher.ids.size
+      expect run_command("{start} echoes{texts.join("")}") == needs_dashes()
+      for at in 0..=texts.size {
+        expect run_command("{start} echoes{texts[..at].join("")} --{texts[at..].join("")}")
+          == needs_dashes()
+      }
+
+      expect run_command("{start} -- echoes{texts.join("")}").stdout.contains("0 mutants")
+      expect Watcher.ids[count..] == [texts.join("")]
+    }
   })
 }
 
