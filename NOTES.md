@@ -27,6 +27,7 @@
     full one.
 14. `--decimals` changes no verdict, count or score, and the same survivors are tolerated.
 15. With a tolerance that's accepted, no equivalent mutant moves a corner of my box past it.
+16. No word of my test command is taken as the tool's option.
 
 ## Other rules
 - The score is rounded down to a tenth of a percent. If no mutant changes the transform, there's no
@@ -62,6 +63,8 @@
   the diagonal, as in glam, Eigen and three.js.
 - A quaternion of four zeros is refused, with or without `normalize`.
 - A step's name has only ASCII letters, digits and `_`, and no two steps share one.
+- `run` only gives its help if no word of a test command comes before `--`, so
+  `run my.pipeline -h make` is refused. The pipeline itself may come after `--`.
 - The test has no input and its output is dropped, except that up to its last 20 lines are shown if
   it doesn't pass on the original.
 - The mutant that's tried again is chosen by DIFFERENCE as it's printed, so two that agree to three

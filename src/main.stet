@@ -26,6 +26,9 @@ type Command =
   | list(pipeline: cli.File, GaugeOptions)
   | show(pipeline: cli.File, id: Text?, ShowOptions)  // print a mutant, or with no id the original
 
+// The part of a run's command line that comes before `--`.
+type BeforeDashes = run(operands: List<Text>, RunOptions, GaugeOptions)
+
 type Timeout = Duration where it > 0s, "has to be more than 0s"
 
 data RunOptions {
@@ -44,6 +47,7 @@ data ShowOptions {
 }
 
 Command is cli.Cli {}
+BeforeDashes is cli.Cli {}
 RunOptions is cli.Cli { jobs as "-j --jobs N", timeout as "-t --timeout" }
 
 GaugeOptions is cli.Cli {
@@ -240,11 +244,37 @@ fn execute(command: Command) -> u8 {
   0
 }
 
+// Says whether these are a run's arguments, and its test command doesn't all follow a `--`.
+// `cli.read` would take the options of such a command for ours.
+fn lacks_dashes(arguments: [Text]) -> Bool {
+  if arguments.first() != "run" { return false }
+  dashes = arguments.find("--")
+  ours = arguments[..dashes else arguments.size]
+
+  // Parsing would stop at a request for help, and miss the operands after it.
+  without_help = ours.filter(word => word != "-h" and word != "--help")
+  if dashes is none and without_help.size == ours.size { return true }
+
+  // The only operand that may come before `--` is the pipeline.
+  :run(operands, _, _) = cli.parse<BeforeDashes>("transmute", without_help) catch e {
+    return e.operand_count > 1
+  }
+
+  operands.size > 1
+}
+
 fn main() -> u8 {
   // A run that broke off can't be taken for a pass, or for a weak test.
   claim execute never failed or result == 2 or result == 3
   claim every execute(_) returned code { result == code }
-  claim cli.read<Command> failed _ or execute called
+  claim lacks_dashes returned true or cli.read<Command> failed _ or execute called
+  claim before execute(_) { lacks_dashes returned false }
+
+  if lacks_dashes(Env.args().map(argument => "{argument}")) {
+    return cli.report(
+      cli.invalid("transmute", "put -- before the command, as in: run my.pipeline -- make test")
+    )
+  }
 
   command = cli.read<Command>("transmute") catch e { return cli.report(e) }
   execute(command) catch failure {

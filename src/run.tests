@@ -590,6 +590,14 @@ test "the test gets every word of its command, or else nothing is run" (words: F
   })
 }
 
+test "the pipeline may follow -- too, and a wrong option before -- is still named" with scenarios {
+  with_tool(() => {
+    expect run_command("run -- half exact") == run_command("run half -- exact")
+    expect run_command("run half --job 2 -- pass").stderr.contains("unknown option --job")
+    expect run_command("run half -j 0 -- pass now").stderr.contains("--jobs: has to be at least 1")
+  })
+}
+
 test "run gives its help with or without --" with scenarios {
   arguments = each("run --help", "run half -h", "run -j 2 half --help", "run half -h -- uneven")
   with_tool(() => {

@@ -60,6 +60,10 @@ expect_text out 'equivalent mutants: 1-negate-quaternion'
 expect_exit 3 "$PROGRAM" run turn.pipeline -- ./no-such-test
 expect_text err "can't run './no-such-test': no such file or folder"
 
+expect_exit 2 "$PROGRAM" run turn.pipeline touch ran -h
+expect_text err 'put -- before the command'
+[ ! -e ran ]
+
 # Tests that clash over a lock get no score. The first to take it keeps it until another has failed.
 expect_exit 3 "$PROGRAM" run turn.pipeline --jobs 3 -- sh -c '
   mkdir lock || { touch clashed; exit 1; }
