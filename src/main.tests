@@ -37,6 +37,22 @@ test "a pipeline that can't be read is refused" with scenarios {
   })
 }
 
+test "a comment ends at a lone CR" with scenarios {
+  expected = """
+    MUTANT               DIFFERENCE  CHANGED STEP
+    1-transpose          8           a = quat 0 0 -1 2
+    1-negate-quaternion  none        a = quat 0 0 -1 -2
+    3-swap-order         10          c = compose b a
+
+    3 mutants, 1 equivalent
+
+    """
+  with_tool(() => {
+    write_file("old", "a = quat 0 0 1 2 # turn\rb = translate 1 2 3\rc = compose a b\r")
+    expect run_command("list old") == CommandResult { stdout: expected }
+  })
+}
+
 test "show --matrix prints the transform" with scenarios {
   with_tool(() => {
     write_file("slide", "a = translate 1 2 3")
