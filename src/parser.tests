@@ -35,6 +35,34 @@ test "a pipeline is written back as it was read" (sample: Sample) {
   expect reread(sample.source()) == sample.source()
 }
 
+table Ending | text: Str {
+  lf         | "\n"
+  cr_lf      | "\r\n"
+  cr         | "\r"
+}
+
+// What follows a step: perhaps a comment, the end of its line, and perhaps an empty line.
+data Gap { has_comment: Bool, ending: Ending, empty_line: Ending? }
+
+test "however lines end, every step is read and every line is counted once" (
+  sample: Sample,
+  gaps: [Gap; 9],
+) {
+  var source = "", line_count = 0
+  for index, step in sample.source().lines() {
+    Gap { has_comment, ending, empty_line } = gaps[index]
+    source.add("{step}{if has_comment { " # note" } else { "" }}{ending.text}")
+    line_count += 1
+    if empty_line is some(second) {
+      source.add(second.text)
+      if (ending, second) != (:cr, :lf) { line_count += 1 }  // Those two make one CR LF.
+    }
+  }
+
+  expect reread(source) == sample.source()
+  expect reread("{source}oops").starts_with("line {line_count + 1}: ")
+}
+
 test reread {
   "# nothing"                   => "the pipeline has no steps"
   "\nscale 1 1 1"               => "line 2: expected NAME = ACTION, as in: size = scale 1 1 3"
