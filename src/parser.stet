@@ -44,7 +44,10 @@ pub fn Error.message(self) -> Text {
 
 pub fn parse(source: Str) -> Pipeline {
   var steps = List<Step>(), line_numbers = List<Int>(), positions = Map<Text, Size>()
-  for index, line in source.trim_prefix("\u{FEFF}").lines() {
+
+  // `lines` doesn't end a line at a lone CR.
+  text = source.trim_prefix("\u{FEFF}").replace("\r\n", "\n").replace("\r", "\n")
+  for index, line in text.lines() {
     (code, _) = line.cut('#')
     if code.is_blank() { continue }
     step = parse_step(code, positions) catch problem { fail Error.on_line(index + 1, problem) }
