@@ -384,3 +384,55 @@ test "--decimals 0 gives whole numbers" with scenarios {
       == CommandResult { stdout: expected }
   })
 }
+
+test "a rounded check fails on the mutant that it names" with scenarios {
+  expected = """
+    MUTANT            DIFFERENCE  SHIFT  CHANGED STEP
+    1-swap-order      1.06        1.8    a = euler zyx 20 60 80
+    1-transpose       1.47        2.11   a = euler zyx -20 -60 -80
+    1-negate-angle-1  1.85        2.72   a = euler xyz -80 60 20
+    1-negate-angle-2  1.73        2.38   a = euler xyz 80 -60 20
+    1-negate-angle-3  0.674       0.967  a = euler xyz 80 60 -20
+
+    5 mutants, 0 equivalent
+    tolerated: 1-swap-order, 1-negate-angle-3
+    check: 0 1 1 goes to 1 -1 1, which catches 1-transpose, 1-negate-angle-1
+    check: 1 0 1 goes to 1.3 0.4 0.3, which catches 1-negate-angle-2
+
+    """
+  with_tool(() => {
+    write_file("tilt", "a = euler xyz 80 60 20\n")
+    expect run_command("list tilt --box 0,0,0,1,1,1 --tolerance 2 --decimals 0")
+      == CommandResult { stdout: expected }
+  })
+}
+
+test "a rounded check passes on a tolerated mutant" with scenarios {
+  source = """
+    a = translate 0.4 5 0
+    b = scale 2 1 1
+    c = compose b a
+    d = euler zyx 0 0 90
+    e = compose c d
+    """
+  expected = """
+    MUTANT            DIFFERENCE  SHIFT  CHANGED STEP
+    3-swap-order      0.4         0.4    c = compose a b
+    4-swap-order      none        none   d = euler xyz 90 0 0
+    4-transpose       10          10     d = euler xyz -90 0 0
+    4-negate-angle-1  none        none   d = euler zyx 0 0 90
+    4-negate-angle-2  none        none   d = euler zyx 0 0 90
+    4-negate-angle-3  10          10     d = euler zyx 0 0 -90
+    5-swap-order      5           7.07   e = compose d c
+
+    7 mutants, 3 equivalent
+    tolerated: 3-swap-order
+    check: 0 0 0 goes to 0.4 0 5, which catches 4-transpose, 4-negate-angle-3, 5-swap-order
+
+    """
+  with_tool(() => {
+    write_file("slide", source)
+    expect run_command("list slide --box 0,0,0,0,0,0 --tolerance 0.5 --decimals 0")
+      == CommandResult { stdout: expected }
+  })
+}

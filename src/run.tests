@@ -1023,3 +1023,21 @@ test "a wider tolerance is accepted, and the mutant is still equivalent" with sc
       == CommandResult { stdout: expected }
   })
 }
+
+// With under 5 places, the check would be 6e-6 from the original, and 1.4e-5 from the mutant.
+test "a rounded check passes on an equivalent mutant, whatever the test did on that"
+    with scenarios {
+  source = far_mirror.replace("6378137", "6378137.00001")
+  options = "--box 0,0,0,1,1,1 --tolerance 1e-5 --decimals 0"
+  command = each(
+    "list far {options}",
+    "run far {options} -- pass",
+    "run far {options} -- told 3-swap-order rejects",
+    "run far {options} -t 2s -- told 3-swap-order hangs",
+  )
+  with_tool(() => {
+    scenarios.write_file("far", source)
+    expect run_command(command).stdout.lines().last()
+      == "check: 0 0 0 goes to 6378137.00001 0 0, which catches 5-swap-order"
+  })
+}
