@@ -156,6 +156,14 @@ pub fn rounded(survivors: [Mutant], gauge: Gauge, places: Places) -> List<Check>
     gauge.tolerates(mutant) or any check in result { kills(check, mutant, gauge) }
   }
 
+  // Each check, by itself, fails on all that it names, and passes on all that's tolerated.
+  claim every check in result {
+    every mutant in survivors {
+      (if gauge.catches(check.corner, mutant) { kills(check, mutant, gauge) })
+        and (if gauge.tolerates(mutant) { not kills(check, mutant, gauge) })
+    }
+  }
+
   claim result.size == fewest(survivors, gauge).size
   claim every index, check in fewest(survivors, gauge) {
     is_rounding_of(result[index], check, places)

@@ -94,6 +94,20 @@ pub fn advice(
   lines
 }
 
+// Returns the first of `targets` with which a check of a corner does its job.
+pub fn first_that_works(
+  corner: Vector,
+  targets: [Vector],
+  tolerance: F64,
+  to_pass: [Pipeline],
+  to_fail: [Pipeline],
+) -> Vector? {
+  targets.first_where(target => {
+    to_pass.all(pipeline => (moved(pipeline, corner) - target).length() <= tolerance)
+      and to_fail.all(pipeline => (moved(pipeline, corner) - target).length() > tolerance)
+  })
+}
+
 // Returns each set of the numbers below `count`, as a rising list.
 fn subsets(count: Int) -> List<List<Int>> {
   var found: List<List<Int>> = [[]]

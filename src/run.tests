@@ -9,6 +9,7 @@ import ./main as tool
 import ./model
 import ./mutation
 import ./parser
+import ./pipeline { Pipeline, Vector }
 import ./rounding { Places }
 import ./samples { Region, Sample }
 
@@ -860,9 +861,7 @@ fn expect_checks_to_work(source: Str, box: Str, tolerance: Str, places: Places? 
 
   result = run_command("run sample {options} -- {command}")
   expect result.exit_code == 0 and not result.stdout.contains("warning")
-
-  // A rounded check is off center, so it may also kill a mutant that could have been tolerated.
-  if places is none { expect result.stdout.ends_with("\n{tolerated}\n") }
+  expect result.stdout.ends_with("\n{tolerated}\n")
 }
 
 test "a test with the printed checks passes, and kills all but the tolerated mutants" (
@@ -892,6 +891,58 @@ test "the printed checks work however coarsely they're rounded" (
   with_tool(() => {
     for places in 0..=3 {
       expect_checks_to_work(sample.source(), region.text(), "{slack.tolerance}", places)
+    }
+  })
+}
+
+data PrintedCheck { corner: Vector, target: Vector, named: List<Text> }
+
+fn checks_in(report: Str) -> List<PrintedCheck> {
+  report.lines().filter_map(line => {
+    (points, names) = (try line.strip_prefix("check: ")).cut_text(", which catches ")
+    [x, y, z, _, _, to_x, to_y, to_z] = numbers_in(points) else panic("a check has two points")
+    PrintedCheck {
+      corner: Vector { x, y, z },
+      target: Vector { x: to_x, y: to_y, z: to_z },
+      named: (names else panic("a check names a mutant")).split_text(", ").map(name => "{name}"),
+    }
+  })
+}
+
+test "each rounded check has the fewest places with which the plain model says that it works" (
+  sample: Sample,
+  region: Region,
+  slack: Slack,
+  is_killed: [Bool; 5],
+) with scenarios {
+  original = parser.parse(sample.source())
+  var told = "told", to_pass: List<Pipeline> = [original], mutated_by = Map<Text, Pipeline>()
+  for index, id in mutation.ids(original) {
+    mutated = mutation.apply(original, id)
+    mutated_by[id.label()] = mutated
+    if is_killed[index % 5] { told.add(" {id.label()} rejects") }
+    is_tolerated = not is_killed[index % 5]
+      and region.corners()
+        .all(corner => model.distance_at(corner, original, mutated) <= slack.tolerance)
+    if is_tolerated or model.moves_alike(original, mutated) { to_pass.push(mutated) }
+  }
+
+  with_tool(() => {
+    scenarios.write_file("sample", sample.source())
+    command = "run sample --box {region.text()} --tolerance {slack.tolerance}"
+    full = checks_in(run_command("{command} -- {told}").stdout)
+    for places in 0..=1 {
+      rounded = checks_in(run_command("{command} --decimals {places} -- {told}").stdout)
+      expect rounded.size == full.size
+      for index, check in full {
+        targets = List.filled_by(16 - places, more => {
+          check.target.map(number => rounding.to_places(number, places + more))
+        })
+
+        to_fail = check.named.map(label => mutated_by.get(label) else panic("it names a mutant"))
+        expect rounded[index].target
+          == model.first_that_works(check.corner, targets, slack.tolerance, to_pass, to_fail)
+      }
     }
   })
 }
