@@ -1,10 +1,7 @@
 # Notes
 
 ## Open questions about the spec
-1. What if `--decimals N` is too coarse for the tolerance? A rounded check can fail on the original,
-   as 0.87 for 0.866 does with a tolerance of 0.001, or let a survivor through. Either breaks rule 11.
-   For now that rule wins, and just then a check gets more than N places. Would you rather be refused?
-   In `run`, that could come only after the tests, since it depends on which mutants survive.
+None.
 
 ## Rules that must always hold
 1. A mutant with the same transform as my pipeline is called equivalent, and never a survivor.
@@ -20,8 +17,9 @@
 8. The extra runs never change a verdict or a count in a report.
 9. Underflow never hides a real change in a pipeline that's accepted.
 10. A survivor that moves any point of my box by more than my tolerance is never tolerated.
-11. If I add the printed checks to my test, with that tolerance, it passes on the original and fails
-    on every survivor that wasn't tolerated.
+11. With that tolerance, each printed check, rounded or not, passes on the original and on every
+    equivalent or tolerated mutant, and fails on every survivor that it names. Some check names each
+    survivor that isn't tolerated.
 12. Neither `--box` nor `--tolerance` changes a verdict, a count or the score.
 13. With `--decimals N`, a printed coordinate is within half a unit, in the Nth decimal place, of the
     full one.
@@ -90,6 +88,6 @@
 - A tolerance that's under the limit for rounding is refused for that, before any mutant is made.
 - Rounded checks have to keep rule 11 with room to spare for a test's own rounding, which is that
   limit. So one that's off by exactly the tolerance gets more places.
-- A check names what its corner catches, before rounding. Once it's rounded, it may also fail on
-  another survivor, even a tolerated one, or leave one that it names to another check.
+- A check names what its corner catches, before rounding. Once it's rounded, it may also fail on a
+  survivor that another check names, or on a small change that was killed or timed out.
 - A rounded number keeps the usual notation, so 0.0000001 is written `1e-7`.

@@ -147,16 +147,24 @@ fn covers(set: Corners, catchers: [Corners]) -> Bool {
   catchers.all(corners => corners == 0 or (corners & set) != 0)
 }
 
-// Returns the fewest checks, with their targets rounded. If a test with those would fail on the
-// original or miss a survivor that matters, each gets as many more places as it needs.
-pub fn rounded(survivors: [Mutant], gauge: Gauge, places: Places) -> List<Check> {
+// Returns the fewest checks, with each target rounded to the fewest places, from `places` up, with
+// which that check still works.
+pub fn rounded(
+  survivors: [Mutant],
+  equivalents: [Mutant],
+  gauge: Gauge,
+  places: Places,
+) -> List<Check> {
+  proved require every mutant in equivalents { gauge.tolerates(mutant) }
+
   // Rounding never makes the original fail a check, or lets a survivor that matters get past them.
   claim every check in result { spares_original(check, gauge) }
   claim every mutant in survivors {
     gauge.tolerates(mutant) or any check in result { kills(check, mutant, gauge) }
   }
 
-  // Each check, by itself, fails on all that it names, and passes on all that's tolerated.
+  // Each check, by itself, fails on all that it names, and passes on all that's tolerated or
+  // equivalent.
   claim every check in result {
     every mutant in survivors {
       (if gauge.catches(check.corner, mutant) { kills(check, mutant, gauge) })
@@ -164,18 +172,18 @@ pub fn rounded(survivors: [Mutant], gauge: Gauge, places: Places) -> List<Check>
     }
   }
 
+  claim every check in result {
+    every mutant in equivalents { not kills(check, mutant, gauge) }
+  }
+
   claim result.size == fewest(survivors, gauge).size
   claim every index, check in fewest(survivors, gauge) {
     is_rounding_of(result[index], check, places)
   }
 
-  full = fewest(survivors, gauge)
-  as_asked = full.map(check => check.rounded_to(places))
-  if surely_work(as_asked, survivors.filter(mutant => not gauge.tolerates(mutant)), gauge) {
-    return as_asked
-  }
-
-  full.map(check => shortest_that_works(check, survivors, gauge, places))
+  harmless = equivalents + survivors.filter(mutant => gauge.tolerates(mutant))
+  fewest(survivors, gauge)
+    .map(check => shortest_that_works(check, survivors, harmless, gauge, places))
 }
 
 spec fn spares_original(check: Check, gauge: Gauge) -> Bool {
@@ -195,9 +203,17 @@ spec fn is_rounding_of(check: Check, full: Check, places: Places) -> Bool {
       or any count in places..=15 { identical(check.target, full.rounded_to(count).target) })
 }
 
-fn shortest_that_works(check: Check, survivors: [Mutant], gauge: Gauge, places: Places) -> Check {
+fn shortest_that_works(
+  check: Check,
+  survivors: [Mutant],
+  harmless: [Mutant],
+  gauge: Gauge,
+  places: Places,
+) -> Check {
   proved require identical(check.target, gauge.original.value.transform_point(check.corner))
+  proved require every mutant in harmless { not kills(check, mutant, gauge) }
   claim spares_original(result, gauge) and is_rounding_of(result, check, places)
+  claim every mutant in harmless { not kills(result, mutant, gauge) }
   claim every mutant in survivors {
     if gauge.catches(check.corner, mutant) { kills(result, mutant, gauge) }
   }
@@ -205,17 +221,17 @@ fn shortest_that_works(check: Check, survivors: [Mutant], gauge: Gauge, places: 
   caught = survivors.filter(mutant => gauge.catches(check.corner, mutant))
   for count in places..=rounding.max_places {
     tried = check.rounded_to(count)
-    if surely_work([tried], caught, gauge) { return tried }
+    if surely_works(tried, harmless, caught, gauge) { return tried }
   }
 
   check
 }
 
-fn surely_work(checks: [Check], to_catch: [Mutant], gauge: Gauge) -> Bool {
-  checks.all(check => gauge.surely_passes(check.corner, check.target))
-    and to_catch.all(
-      mutant => checks.any(check => gauge.surely_fails(check.corner, check.target, mutant))
-    )
+fn surely_works(check: Check, harmless: [Mutant], caught: [Mutant], gauge: Gauge) -> Bool {
+  Check { corner, target, .. } = check
+  gauge.surely_passes(corner, target, gauge.original.value)
+    and harmless.all(mutant => gauge.surely_passes(corner, target, mutant.matrix))
+    and caught.all(mutant => gauge.surely_fails(corner, target, mutant.matrix))
 }
 
 fn Check.rounded_to(self, places: Places) -> Check {

@@ -19,8 +19,11 @@ test "the corner that catches the most needn't be checked" {
 fn targets_of(source: Str, box: Str, tolerance: Str, places: Places) -> Text {
   original = parser.parse(source)
   gauge = gauges.read(equivalence.estimate(original), box, tolerance)
-  survivors = mutants.generate(original).filter(mutant => not mutant.is_equivalent)
-  rounded(survivors, gauge, places).map(check => pipeline.vector_text(check.target)).join(", ")
+  all = mutants.generate(original)
+  survivors = all.filter(mutant => not mutant.is_equivalent)
+  rounded(survivors, all.filter(mutant => mutant.is_equivalent), gauge, places)
+    .map(check => pipeline.vector_text(check.target))
+    .join(", ")
 }
 
 test "a check gets the fewest more places that let the original pass" {
@@ -67,6 +70,14 @@ test "only the check that needs more places gets them" {
     == "-1 4 -2, -6 -0.4 -1.6"
 }
 
-test "no check gets more places if another catches what it lets through" {
-  expect targets_of(moved_and_turned("1.4 2 -1"), "0,0,-2,1,3,2", "7", 0) == "-5 -1 1, -2 3 2"
+test "a check gets more places even if another catches what it would let through" {
+  expect targets_of(moved_and_turned("1.4 2 -1"), "0,0,-2,1,3,2", "7", 0) == "-5 -1 1, -2 3 2.4"
+}
+
+// The original puts the origin at 0.4 0 5, and a tolerated mutant puts it at 0.8 0 5.
+test "a check gets more places if a test's own rounding could fail it on a tolerated mutant" {
+  source =
+    "a = translate 0.4 5 0\nb = scale 2 1 1\nc = compose b a\nd = euler zyx 0 0 90\ne = compose c d"
+  expect targets_of(source, "0,0,0,0,0,0", "0.81", 0) == "0 0 5"
+  expect targets_of(source, "0,0,0,0,0,0", each("0.8", "0.800000000000001"), 0) == "0.4 0 5"
 }

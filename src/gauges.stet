@@ -205,18 +205,18 @@ pub spec fn Gauge.is_met_by(self, matrix: Transform, point: Vector, target: Vect
   @tolerance is some(most) and length_of(matrix.transform_point(point) - target) <= most
 }
 
-// Says whether the original passes a check that a point goes to `target`, however the test rounds.
-pub fn Gauge.surely_passes(self, point: Vector, target: Vector) -> Bool {
-  claim if result { @is_met_by(@original.value, point, target) }
+// Says whether a matrix passes a check that a point goes to `target`, however the test rounds.
+pub fn Gauge.surely_passes(self, point: Vector, target: Vector, matrix: Transform) -> Bool {
+  claim if result { @is_met_by(matrix, point, target) }
 
-  @is_clearly_within(miss(@original.value, point, target)) == true
+  @is_clearly_within(miss(matrix, point, target)) == true
 }
 
-// Says whether a mutant fails such a check, or overflows on it, however the test rounds.
-pub fn Gauge.surely_fails(self, point: Vector, target: Vector, mutant: Mutant) -> Bool {
-  claim if result { not @is_met_by(mutant.matrix, point, target) }
+// Says whether a matrix fails such a check, or overflows on it, however the test rounds.
+pub fn Gauge.surely_fails(self, point: Vector, target: Vector, matrix: Transform) -> Bool {
+  claim if result { not @is_met_by(matrix, point, target) }
 
-  @is_clearly_within(miss(mutant.matrix, point, target)) == false
+  @is_clearly_within(miss(matrix, point, target)) == false
 }
 
 // Returns none if there's no tolerance, or the distance is so near it that rounding could decide.

@@ -16,7 +16,7 @@ pub fn listing(mutants: [Mutant], gauge: Gauge? = none, places: Places? = none) 
 
   equivalent = mutants.count(mutant => mutant.is_equivalent)
   "{unicode.format_table(rows, [])}\n{count_text(mutants.size)}, {equivalent} equivalent\n"
-    + advice(mutants.filter(mutant => not mutant.is_equivalent), gauge, places)
+    + advice(mutants, mutants.filter(mutant => not mutant.is_equivalent), gauge, places)
 }
 
 pub fn results(findings: [Finding], gauge: Gauge? = none, places: Places? = none) -> Text {
@@ -29,7 +29,7 @@ pub fn results(findings: [Finding], gauge: Gauge? = none, places: Places? = none
   }
 
   "{unicode.format_table(rows, [])}\n{warning(findings)}{summary(findings)}"
-    + advice(scoring.survivors(findings), gauge, places)
+    + advice(findings.map(finding => finding.mutant), scoring.survivors(findings), gauge, places)
 }
 
 fn change_headings(gauge: Gauge?) -> List<Text> {
@@ -47,12 +47,14 @@ fn change_cells(mutant: Mutant, gauge: Gauge?) -> List<Text> {
 
 // Says which survivors don't matter, and what to check for the rest. It's empty if there's no
 // tolerance.
-fn advice(survivors: [Mutant], gauge: Gauge?, places: Places?) -> Text {
+fn advice(mutants: [Mutant], survivors: [Mutant], gauge: Gauge?, places: Places?) -> Text {
+  proved require every mutant in mutants { gauges.allows_verdict(gauge, mutant) }
+
   given = gauge else return ""
   if given.tolerance is none { return "" }
   tolerated = survivors.filter(mutant => given.tolerates(mutant)).map(mutant => mutant.id)
   printed = if places is some(count) {
-    checks.rounded(survivors, given, count)
+    checks.rounded(survivors, mutants.filter(mutant => mutant.is_equivalent), given, count)
   } else {
     checks.fewest(survivors, given)
   }

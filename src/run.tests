@@ -1092,3 +1092,15 @@ test "a rounded check passes on an equivalent mutant, whatever the test did on t
       == "check: 0 0 0 goes to 6378137.00001 0 0, which catches 5-swap-order"
   })
 }
+
+test "a rounded check needn't pass on a small change that was killed or timed out" with scenarios {
+  source =
+    "a = translate 0.4 5 0\nb = scale 2 1 1\nc = compose b a\nd = euler zyx 0 0 90\ne = compose c d"
+  (behavior, target) = each(("passes", "0.4 0 5"), ("rejects", "0 0 5"), ("hangs", "0 0 5"))
+  options = "-t 2s --box 0,0,0,0,0,0 --tolerance 0.5 --decimals 0"
+  with_tool(() => {
+    scenarios.write_file("slide", source)
+    expect run_command("run slide {options} -- told 3-swap-order {behavior}").stdout
+      .contains("check: 0 0 0 goes to {target}, ")
+  })
+}

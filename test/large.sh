@@ -43,7 +43,12 @@ END
 "$PROGRAM" run long.pipeline $options --jobs 32 -- env LC_ALL=C awk -f checks.awk checks > out
 tail -n 1 out | diff tolerated -
 
-# So does one whose checks are rounded, though whole numbers would be too coarse for this tolerance.
+# So does one whose checks are rounded, and it kills no tolerated mutant either.
+"$PROGRAM" list long.pipeline $options --decimals 0 | grep '^check: ' > checks
+"$PROGRAM" run long.pipeline $options --jobs 32 -- env LC_ALL=C awk -f checks.awk checks > out
+tail -n 1 out | diff tolerated -
+
+# Rounded checks work even if whole numbers would be too coarse for the tolerance.
 options='--box -1,-2,-3,4,5,6 --tolerance 0.001 --decimals 0'
 "$PROGRAM" list long.pipeline $options | grep '^check: ' > checks
 if grep -E '\.[0-9]{5}' checks; then exit 1; fi
