@@ -1,5 +1,6 @@
 import ./equivalence
 import ./parser
+import ./samples
 
 test smallest_cover {
   []                            => 0
@@ -74,10 +75,7 @@ test "a check gets more places even if another catches what it would let through
   expect targets_of(moved_and_turned("1.4 2 -1"), "0,0,-2,1,3,2", "7", 0) == "-5 -1 1, -2 3 2.4"
 }
 
-// The original puts the origin at 0.4 0 5, and a tolerated mutant puts it at 0.8 0 5.
 test "a check gets more places if a test's own rounding could fail it on a tolerated mutant" {
-  source =
-    "a = translate 0.4 5 0\nb = scale 2 1 1\nc = compose b a\nd = euler zyx 0 0 90\ne = compose c d"
-  expect targets_of(source, "0,0,0,0,0,0", "0.81", 0) == "0 0 5"
-  expect targets_of(source, "0,0,0,0,0,0", each("0.8", "0.800000000000001"), 0) == "0.4 0 5"
+  expect targets_of(samples.slide, "0,0,0,0,0,0", "0.81", 0) == "0 0 5"
+  expect targets_of(samples.slide, "0,0,0,0,0,0", each("0.8", "0.800000000000001"), 0) == "0.4 0 5"
 }

@@ -1,17 +1,11 @@
 // These tests run the real main on a simulated machine.
 import server/scenarios { CommandResult, run_command, write_file }
+import ./fake_test { Watch, Watcher }
+import ./harness { refusal, with_tool }
 import ./model
 import ./samples { Sample }
 
-const turret: [u8] = embed "../examples/turret.pipeline"
-
-fn with_tool(scene: fn()) {
-  scenarios.run(main, autostart: false, files: [("turret", turret)], scene)
-}
-
-fn refusal(message: Str) -> CommandResult {
-  CommandResult { exit_code: 2, stderr: "transmute: {message}\n" }
-}
+with Watcher = Watch {}
 
 test "show prints one step on each line" with scenarios {
   expected = """
@@ -408,13 +402,6 @@ test "a rounded check fails on the mutant that it names" with scenarios {
 }
 
 test "a rounded check passes on a tolerated mutant" with scenarios {
-  source = """
-    a = translate 0.4 5 0
-    b = scale 2 1 1
-    c = compose b a
-    d = euler zyx 0 0 90
-    e = compose c d
-    """
   expected = """
     MUTANT            DIFFERENCE  SHIFT  CHANGED STEP
     3-swap-order      0.4         0.4    c = compose a b
@@ -431,7 +418,7 @@ test "a rounded check passes on a tolerated mutant" with scenarios {
 
     """
   with_tool(() => {
-    write_file("slide", source)
+    write_file("slide", samples.slide)
     expect run_command("list slide --box 0,0,0,0,0,0 --tolerance 0.5 --decimals 0")
       == CommandResult { stdout: expected }
   })

@@ -1,11 +1,10 @@
 // Tests the run command on a simulated machine, where `fake_test` plays the user's test command.
 import exec
-import io
-import sockets
 import tasks
 import unix
 import server/scenarios { CommandResult, run_command, start_command }
-import ./main as tool
+import ./fake_test { Watch, Watcher, numbers_in }
+import ./harness { no_report, refusal, with_tool }
 import ./model
 import ./mutation
 import ./parser
@@ -13,187 +12,7 @@ import ./pipeline { Pipeline, Vector }
 import ./rounding { Places }
 import ./samples { Region, Sample }
 
-// What the fake tests have done, which they all share.
-port Watcher {
-  begin(id: Str)
-  end()
-  run_count() -> Int
-  runs_of(id: Str) -> Int
-  lock() -> Bool  // Returns false if it's taken.
-  unlock()
-}
-
-shared type Watch {
-  ids: List<Text> = [],
-  running: Int = 0,
-  most_running: Int = 0,
-  was_last_alone: Bool = true,
-  is_locked: Bool = false,
-}
-
-Watch is Watcher {
-  fn begin(edit self, id: Str) {
-    @ids.push(id)
-    @was_last_alone = @running == 0
-    @running += 1
-    @most_running = max(@most_running, @running)
-  }
-
-  fn end(edit self) { @running -= 1 }
-
-  fn run_count(self) -> Int { @ids.size }
-
-  fn runs_of(self, id: Str) -> Int { @ids.count(seen => seen == id) }
-
-  fn lock(edit self) -> Bool { not replace(edit @is_locked, true) }
-
-  fn unlock(edit self) { @is_locked = false }
-}
-
 with Watcher = Watch {}
-
-const half_turn_matrix = "-1 0 0 0 0 -1 0 0 0 0 1 0 0 0 0 1"
-
-fn variable(name: Literal) -> Text { "{Env.get(name) else panic("the tool sets it")}" }
-
-fn numbers_in(text: Str) -> List<F64> { text.words().map(word => word.to_float() else F64.nan()) }
-
-// Returns how far from its target a 4 by 4 matrix puts a point.
-fn miss(matrix: [F64], point: [F64], target: [F64]) -> F64 {
-  var squared = 0.0
-  for axis in 0..3 {
-    row = matrix[4 * axis..]
-    gap = row[0] * point[0] + row[1] * point[1] + row[2] * point[2] + row[3] - target[axis]
-    squared += gap * gap
-  }
-
-  squared.sqrt()
-}
-
-fn fake_test(program: Str) -> u8 {
-  id = variable("MUTANT_ID")
-  match program {
-    "pass" => 0
-    "exact" => if variable("MUTANT_MATRIX") == half_turn_matrix { 0 } else { 1 }
-    "reads" => {
-      [file] = Env.args() else return 9
-      source = io.read_text("{file}") catch _ { return 9 }
-      if file == variable("MUTANT_FILE") and source.ends_with(" normalize\n") { 0 } else { 1 }
-    }
-    "broken" => {
-      Console.print("{"noise\n".repeat(5000)}no such module")
-      7
-    }
-    "hangs" => {
-      if Env.args().any(argument => argument == id) { _ = tasks.sleep(1h) }
-      0
-    }
-    "uneven" => {
-      // These end in another order than they began in, and only the negated angles fail.
-      Watcher.begin(id)
-      _ = tasks.sleep(1s * (id.size % 5 + 1))
-      Watcher.end()
-      if id.contains("negate-angle") { 1 } else { 0 }
-    }
-    "locks" => {
-      // This never looks at the pipeline, and only fails if another test has the lock.
-      if not Watcher.lock() { return 1 }
-      _ = tasks.sleep(500ms)
-      Watcher.unlock()
-      0
-    }
-    "litters" => {
-      // Nor does this. It keeps the lock if it's told to, or if it's stopped on the id it's given.
-      if not Watcher.lock() {
-        Console.print("the lock is taken")
-        return 1
-      }
-
-      if Env.args().any(argument => argument == id) { _ = tasks.sleep(1h) }
-      if not Env.args().any(argument => argument == "always") { Watcher.unlock() }
-      0
-    }
-    "told" => {
-      // The arguments are an id and what to do on it, for each mutant.
-      words = Env.args().map(argument => "{argument}")
-      at = words.find(id) else return 0
-      _ = tasks.sleep(if words[at + 1] == "hangs" { 1h } else { 100ms * (at % 7) })
-      if words[at + 1] == "rejects" { 1 } else { 0 }
-    }
-    "fickle" => {
-      // The arguments are the file, and for each mutant its id, what to do on it, and what to do if
-      // it comes again with just the same file, variables and arguments.
-      words = Env.args().map(argument => "{argument}")
-      at = words.find(id) else return 0
-      source = io.read_text("{Env.args()[0]}") catch _ { return 9 }
-      given = "{id} {variable("MUTANT_FILE")} {variable("MUTANT_MATRIX")} {words} {source}"
-      behavior = words[at + 1 + Watcher.runs_of(given)]
-      Watcher.begin(given)
-      _ = tasks.sleep(200ms * (at % 7))
-      Watcher.end()
-      if behavior == "hangs" { _ = tasks.sleep(2.5s) }
-      if behavior == "rejects" { 1 } else { 0 }
-    }
-    "breaks" => {
-      // The arguments are how many of its runs work, what it does on each one after those, and then
-      // an id and what to do on it, for each mutant.
-      words = Env.args().map(argument => "{argument}")
-      is_broken = Watcher.run_count() >= (words[0].to_int() else panic("it's a count"))
-      at = if is_broken { 0 } else { words.find(id) else -1 }
-      behavior = if at < 0 { "passes" } else { words[at + 1] }
-      Watcher.begin(id)
-      Console.print("run {Watcher.run_count()}")
-      _ = tasks.sleep(100ms * (id.size % 7))
-      Watcher.end()
-      if behavior == "hangs" { _ = tasks.sleep(1h) }
-      if behavior == "rejects" { 1 } else { 0 }
-    }
-    "notes" => {
-      source = io.read_text("{Env.args()[0]}") catch _ { return 9 }
-      Watcher.begin("{id} {variable("MUTANT_MATRIX")}\n{source}")
-      Watcher.end()
-      0
-    }
-    "echoes" => {
-      Watcher.begin(Env.args().map(argument => " {argument}").join(""))
-      Watcher.end()
-      0
-    }
-    "measures" => {
-      // The arguments are a tolerance, and for each check a corner and where it should go.
-      numbers = numbers_in(Env.args().map(argument => "{argument}").join(" "))
-      matrix = numbers_in(variable("MUTANT_MATRIX"))
-      for check in numbers[1..].chunks(6) {
-        if not miss(matrix, check[..3], check[3..]) <= numbers[0] { return 1 }
-      }
-
-      0
-    }
-    "stubborn" => {
-      // This notes SIGTERM, and carries on until it's killed.
-      if Env.args().any(argument => argument == id) {
-        sockets.receive_signals([:term], signals => {
-          while signals.next() is not none { Watcher.begin("{id} got SIGTERM") }
-        })
-      }
-
-      0
-    }
-    else => panic("no fake test has this name")
-  }
-}
-
-const turret: [u8] = embed "../examples/turret.pipeline"
-
-fn with_tool(scene: fn()) {
-  files: [(Str, [u8])] = [
-    ("turret", turret),
-    ("half", "q = quat 0 0 2 0 normalize"),
-    ("turn", "turn = euler zxz 30 20 30"),
-    ("fix", "fix = quat 0.5000001 0.5000001 0.5000001 0.5000001 normalize"),
-  ]
-  scenarios.run(tool.main, autostart: false, files: files, other_programs: fake_test, scene)
-}
 
 fn summary(result: CommandResult) -> Text { result.stdout.lines().last_items(2).join("; ") }
 
@@ -295,11 +114,10 @@ test "a whole run agrees with the plain model" (
 }
 
 fn passed_alone(label: Str) -> CommandResult {
-  CommandResult {
-    exit_code: 3,
-    stderr: "transmute: the test failed on {label} and then passed on it alone, "
-      + "so it's flaky or can't run side by side. Try --jobs 1\n",
-  }
+  no_report(
+    "the test failed on {label} and then passed on it alone, "
+      + "so it's flaky or can't run side by side. Try --jobs 1"
+  )
 }
 
 test "tests that clash over a lock get no score, and the true one with --jobs 1" with scenarios {
@@ -422,25 +240,20 @@ test "show takes any id that a test is given, and prints that test's file and ma
 
 test "nothing is scored unless the test passes on the original" with scenarios {
   with_tool(() => {
-    expect run_command("run turret -- broken") == CommandResult {
-      exit_code: 3,
-      stderr: "transmute: the test fails on the original pipeline, with exit code 7\n"
-        + "{"  noise\n".repeat(19)}  no such module\n",
-    }
+    expect run_command("run turret -- broken") == no_report(
+      "the test fails on the original pipeline, with exit code 7\n"
+        + "{"  noise\n".repeat(19)}  no such module"
+    )
 
-    expect run_command("run turret -t 2s -- hangs original") == CommandResult {
-      exit_code: 3,
-      stderr: "transmute: the test takes over 2s on the original pipeline\n",
-    }
+    expect run_command("run turret -t 2s -- hangs original")
+      == no_report("the test takes over 2s on the original pipeline")
   })
 }
 
 fn no_longer_passes(reason: Str, output: Str) -> CommandResult {
-  CommandResult {
-    exit_code: 3,
-    stderr: "transmute: the test no longer passes on the original pipeline. "
-      + "After the mutants, it {reason}\n  {output}\n",
-  }
+  no_report(
+    "the test no longer passes on the original pipeline. After the mutants, it {reason}\n  {output}"
+  )
 }
 
 test "a test that only passes once, or until it times out, gets no score" with scenarios {
@@ -510,10 +323,7 @@ test "a test that can't be started isn't a kill" with scenarios {
   with_tool(() => {
     Exec.register_once("pass", exec.Script {})
     Exec.register("pass", exec.Script { runnable: false })
-    expect run_command("run turret -- pass") == CommandResult {
-      exit_code: 3,
-      stderr: "transmute: can't run 'pass': it isn't executable\n",
-    }
+    expect run_command("run turret -- pass") == no_report("can't run 'pass': it isn't executable")
   })
 }
 
@@ -532,10 +342,7 @@ test "a wrong command line is refused" with scenarios {
 }
 
 fn needs_dashes() -> CommandResult {
-  CommandResult {
-    exit_code: 2,
-    stderr: "transmute: put -- before the command, as in: run my.pipeline -- make test (see --help)\n",
-  }
+  refusal("put -- before the command, as in: run my.pipeline -- make test (see --help)")
 }
 
 test "a test command that doesn't follow -- is refused, and nothing is run" with scenarios {
@@ -689,8 +496,7 @@ test "a wrong option is refused by name, before any test is run" with scenarios 
   )
   with_tool(() => {
     for command in ["list turret {options}", "run turret {options} -- uneven"] {
-      expect run_command(command)
-        == CommandResult { exit_code: 2, stderr: "transmute: {message}\n" }
+      expect run_command(command) == refusal(message)
     }
 
     expect Watcher.ids.is_empty()
@@ -1032,16 +838,15 @@ const far_mirror = """
   """
 
 fn exceeded_by(label: Str, distance: Str) -> CommandResult {
-  CommandResult {
-    exit_code: 2,
-    stderr: "transmute: --tolerance is so fine that the equivalent mutant {label} could fail a check. "
-      + "It moves a corner by about {distance}\n",
-  }
+  refusal(
+    "--tolerance is so fine that the equivalent mutant {label} could fail a check. "
+      + "It moves a corner by about {distance}"
+  )
 }
 
 test "a tolerance that an equivalent mutant exceeds is refused, before any test is run"
     with scenarios {
-  (source, box, refusal) = each(
+  (source, box, expected) = each(
     (far_mirror, "0,0,0,1,1,1", exceeded_by("3-swap-order", "8e-06")),
     (
       "r = quat 0 0 0.707106781187 0.707106781187 normalize",
@@ -1051,8 +856,8 @@ test "a tolerance that an equivalent mutant exceeds is refused, before any test 
   )
   with_tool(() => {
     scenarios.write_file("far", source)
-    expect run_command("list far --box {box} --tolerance 1e-6") == refusal
-    expect run_command("run far --box {box} --tolerance 1e-6 -- uneven") == refusal
+    expect run_command("list far --box {box} --tolerance 1e-6") == expected
+    expect run_command("run far --box {box} --tolerance 1e-6 -- uneven") == expected
     expect Watcher.ids.is_empty()
   })
 }
@@ -1094,12 +899,10 @@ test "a rounded check passes on an equivalent mutant, whatever the test did on t
 }
 
 test "a rounded check needn't pass on a small change that was killed or timed out" with scenarios {
-  source =
-    "a = translate 0.4 5 0\nb = scale 2 1 1\nc = compose b a\nd = euler zyx 0 0 90\ne = compose c d"
   (behavior, target) = each(("passes", "0.4 0 5"), ("rejects", "0 0 5"), ("hangs", "0 0 5"))
   options = "-t 2s --box 0,0,0,0,0,0 --tolerance 0.5 --decimals 0"
   with_tool(() => {
-    scenarios.write_file("slide", source)
+    scenarios.write_file("slide", samples.slide)
     expect run_command("run slide {options} -- told 3-swap-order {behavior}").stdout
       .contains("check: 0 0 0 goes to {target}, ")
   })

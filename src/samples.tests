@@ -1,6 +1,15 @@
-// Builds pipelines for tests out of generated values.
+// Pipelines that several files of tests use, most of them built out of generated values.
 import extra/space
 import ./pipeline { Vector }
+
+// The original puts the origin at 0.4 0 5, and 3-swap-order puts it at 0.8 0 5.
+pub const slide = """
+  a = translate 0.4 5 0
+  b = scale 2 1 1
+  c = compose b a
+  d = euler zyx 0 0 90
+  e = compose c d
+  """
 
 // Few numbers are used, so that steps often share an axis, cancel out or do nothing.
 pub table Number | value: F64 {
