@@ -3,7 +3,7 @@ import exec
 import tasks
 import unix
 import server/scenarios { CommandResult, run_command, start_command }
-import ./fake_test { Watch, Watcher, numbers_in }
+import ./fake_test { Behavior, Watch, Watcher, numbers_in }
 import ./harness { no_report, refusal, with_tool }
 import ./model
 import ./mutation
@@ -44,7 +44,7 @@ test "a test that always passes leaves survivors, but no equivalent one" with sc
 
 test "a test that hangs on a mutant times out" with scenarios {
   with_tool(() => {
-    result = run_command("run half --timeout 2s -- hangs 1-drop-normalization")
+    result = run_command("run half --timeout 2s -- told 1-drop-normalization=hangs")
     expect result.exit_code == 1
     expect summary(result)
       == "3 mutants: 0 killed, 0 survived, 2 equivalent, 1 timed out; score: 0/1 (0.0%)"
@@ -56,11 +56,11 @@ test "tests run several at once, up to --jobs, and each keeps its own verdict" w
   with_tool(() => {
     // The whole run takes longer than the timeout, which is for each test alone.
     result = run_command("run turret --jobs {jobs} --timeout 6s -- uneven")
-    expect Watcher.most_running == min(jobs, 11)
-    expect Watcher.ids[0] == "original"
-    expect Set.of(Watcher.ids[..12]).size == 12
-    expect Watcher.ids[12..].join(" ")
-      == if jobs == 1 { "original" } else { "3-negate-angle-2 original" }
+    expect Watcher.most_working == min(jobs, 11)
+    ids = Watcher.ids()
+    expect ids[0] == "original"
+    expect Set.of(ids[..12]).size == 12
+    expect ids[12..].join(" ") == if jobs == 1 { "original" } else { "3-negate-angle-2 original" }
     expect result.stdout.lines()
         .filter(line => line.contains("  killed  "))
         .map(line => line.cut(' ').0)
@@ -68,12 +68,6 @@ test "tests run several at once, up to --jobs, and each keeps its own verdict" w
     expect summary(result)
       == "11 mutants: 1 killed, 6 survived, 4 equivalent, 0 timed out; score: 1/7 (14.2%)"
   })
-}
-
-table Behavior | verdict: Str {
-  passes       | "survived"
-  rejects      | "killed"
-  hangs        | "timed out"
 }
 
 type FewJobs = Int where 1 <= it <= 5
@@ -87,7 +81,7 @@ test "a whole run agrees with the plain model" (
   var arguments = "", labels = List<Text>(), verdicts = List<Text>()
   for index, id in mutation.ids(original) {
     behavior = behaviors[index % 5]
-    arguments.add(" {id.label()} {behavior.name}")
+    arguments.add(" {id.label()}={behavior.name}")
     labels.push(id.label())
     is_same = model.moves_alike(original, mutation.apply(original, id))
     verdicts.push(if is_same { "equivalent" } else { behavior.verdict })
@@ -156,19 +150,19 @@ test "only the smallest change that failed is tried again" with scenarios {
   (smallest, others, result) = each(
     ("passes", "rejects", passed_alone("1-negate-angle-2")),
     ("rejects", "passes", CommandResult { stdout: expected }),
-    ("hangs", "passes", CommandResult { stdout: expected }),
+    ("overruns", "passes", CommandResult { stdout: expected }),
   )
-  behaviors = "1-transpose rejects {others} 1-negate-angle-1 rejects {others} "
-    + "1-negate-angle-2 rejects {smallest} 1-negate-angle-3 rejects {others}"
+  behaviors = "1-transpose=rejects,{others} 1-negate-angle-1=rejects,{others} "
+    + "1-negate-angle-2=rejects,{smallest} 1-negate-angle-3=rejects,{others}"
   with_tool(() => {
-    expect run_command("run turn -j 2 -t 2s -- fickle \{} {behaviors}") == result
+    expect run_command("run turn -j 2 -t 2s -- told \{} {behaviors}") == result
   })
 }
 
 test "a signal during the extra run leaves no score, and no mutant on the disk" with scenarios {
   with_tool(() => {
-    process = start_command(`run turn -j 2 -- fickle {} 1-transpose rejects hangs`)
-    expect scenarios.becomes_true(5s, () => Watcher.ids.size == 2)
+    process = start_command(`run turn -j 2 -- told {} 1-transpose=rejects,overruns`)
+    expect scenarios.becomes_true(5s, () => Watcher.runs.size == 7)
     process.signal(:term)
     expect process.wait_for_exit(1s) == 143
     expect process.stdout() == "" and process.stderr() == "transmute: interrupted\n"
@@ -195,8 +189,8 @@ test "the smallest change that failed is tried alone, and a pass there leaves no
   var once = "", twice = ""
   for index, label in labels {
     (first, second) = behaviors[index % 5]
-    once.add(" {label} {first.name}")
-    twice.add(" {label} {first.name} {second.name}")
+    once.add(" {label}={first.name}")
+    twice.add(" {label}={first.name},{second.name}".replace("hangs", "overruns"))
   }
 
   with_tool(() => {
@@ -210,15 +204,18 @@ test "the smallest change that failed is tried alone, and a pass there leaves no
       chosen = index
     }
 
-    result = run_command("run sample -j {jobs} -t 2s -- fickle \{}{twice}")
+    earlier = Watcher.runs.size
+    result = run_command("run sample -j {jobs} -t 2s -- told \{}{twice}")
+    runs = Watcher.runs[earlier..].filter(run => run.id != "original")
     if chosen is some(index) {
-      expect Watcher.ids.size == labels.size + 1 and Watcher.was_last_alone
-      expect Watcher.ids[labels.size].starts_with("{labels[index]} ")
-      expect Watcher.runs_of(Watcher.ids[labels.size]) == 2
+      expect runs.size == labels.size + 1
+      expect Watcher.began_alone[earlier + 1 + labels.size]  // The original came first.
+      expect runs[labels.size].id == labels[index]
+      expect runs.count(run => run == runs[labels.size]) == 2
       expect result
         == if behaviors[index % 5].1 == :passes { passed_alone(labels[index]) } else { plain }
     } else {
-      expect Watcher.ids.size == labels.size and result == plain
+      expect runs.size == labels.size and result == plain
     }
   })
 }
@@ -228,12 +225,12 @@ test "show takes any id that a test is given, and prints that test's file and ma
 ) with scenarios {
   with_tool(() => {
     scenarios.write_file("sample", sample.source())
-    _ = run_command(`run sample -- notes {}`)
-    expect Watcher.ids.size == 1 + mutation.ids(parser.parse(sample.source())).size
-    for given in copy Watcher.ids {
-      id = given.cut(' ').0
-      matrix = run_command("show sample {id} --matrix").stdout
-      expect given == "{id} {matrix}{run_command("show sample {id}").stdout}"
+    _ = run_command(`run sample -- pass {}`)
+    expect Watcher.runs.size == 1 + mutation.ids(parser.parse(sample.source())).size
+    for run in copy Watcher.runs {
+      expect run.arguments == [run.file]
+      expect run_command("show sample {run.id}").stdout == run.source
+      expect run_command("show sample {run.id} --matrix").stdout == "{run.matrix}\n"
     }
   })
 }
@@ -245,7 +242,7 @@ test "nothing is scored unless the test passes on the original" with scenarios {
         + "{"  noise\n".repeat(19)}  no such module"
     )
 
-    expect run_command("run turret -t 2s -- hangs original")
+    expect run_command("run turret -t 2s -- told original=hangs")
       == no_report("the test takes over 2s on the original pipeline")
   })
 }
@@ -258,9 +255,9 @@ fn no_longer_passes(reason: Str, output: Str) -> CommandResult {
 
 test "a test that only passes once, or until it times out, gets no score" with scenarios {
   arguments = each(
-    "--jobs 1 -- litters always",
-    "--jobs 4 -- litters always",
-    "--jobs 1 --timeout 2s -- litters 1-swap-order",
+    "--jobs 1 -- litters",
+    "--jobs 4 -- litters",
+    "--jobs 1 --timeout 2s -- locks 1-swap-order=hangs",
   )
   with_tool(() => {
     scenarios.write_file("tilt", "a = euler zyx 10 20 30\n")
@@ -280,21 +277,21 @@ test "whenever a test breaks, a kill needs a last pass on the original, alone" (
   // The first is equivalent.
   labels = ["swap-order", "transpose", "negate-angle-1", "negate-angle-2", "negate-angle-3"]
   broken: Behavior = if hangs_once_broken { :hangs } else { :rejects }
-  var told = ""
-  for index, label in labels { told.add(" 1-{label} {behaviors[index].name}") }
+  var told = "from-run-{working_runs + 1}={broken.name}"
+  for index, label in labels { told.add(" 1-{label}={behaviors[index].name}") }
 
   with_tool(() => {
-    result = run_command("run turn -j {jobs} -t 2s -- breaks {working_runs} {broken.name}{told}")
+    result = run_command("run turn -j {jobs} -t 2s -- told {told}")
     var has_failure = false
     for index, label in labels {
-      was_working = Watcher.ids.first_items(working_runs).has("1-{label}")
+      was_working = Watcher.ids().first_items(working_runs).has("1-{label}")
       if (if was_working { behaviors[index] } else { broken }) == :rejects { has_failure = true }
     }
 
-    count = Watcher.ids.size
+    count = Watcher.runs.size
     if has_failure {
       expect count == if jobs == 1 { 7 } else { 8 }
-      expect Watcher.ids[count - 1] == "original" and Watcher.was_last_alone
+      expect Watcher.runs[count - 1].id == "original" and Watcher.began_alone[count - 1]
     } else {
       expect count == 6
     }
@@ -310,8 +307,8 @@ test "whenever a test breaks, a kill needs a last pass on the original, alone" (
 
 test "a signal during the last run leaves no score, and no mutant on the disk" with scenarios {
   with_tool(() => {
-    process = start_command("run turn -j 1 -- breaks 6 hangs 1-transpose rejects")
-    expect scenarios.becomes_true(10s, () => Watcher.ids.size == 7)
+    process = start_command("run turn -j 1 -- told 1-transpose=rejects from-run-7=hangs")
+    expect scenarios.becomes_true(10s, () => Watcher.runs.size == 7)
     process.signal(:term)
     expect process.wait_for_exit(1s) == 143
     expect process.stdout() == "" and process.stderr() == "transmute: interrupted\n"
@@ -347,17 +344,17 @@ fn needs_dashes() -> CommandResult {
 
 test "a test command that doesn't follow -- is refused, and nothing is run" with scenarios {
   arguments = each(
-    "run half uneven -j 8 test",
-    "run half uneven test.sh -h",
-    "run half uneven test.sh -t 5s -- x",
-    "run half uneven -c true",
-    "run half uneven",
-    "run half -h uneven",
+    "run half pass -j 8 test",
+    "run half pass test.sh -h",
+    "run half pass test.sh -t 5s -- x",
+    "run half pass -c true",
+    "run half pass",
+    "run half -h pass",
     "run half",
   )
   with_tool(() => {
     expect run_command(arguments) == needs_dashes()
-    expect Watcher.ids.is_empty()
+    expect Watcher.runs.is_empty()
   })
 }
 
@@ -385,15 +382,15 @@ test "the test gets every word of its command, or else nothing is run" (words: F
   with_tool(() => {
     scenarios.write_file("plain", "a = scale 1 2 3")
     for start in ["run plain", "run -j 2 plain", "run plain --box -1,0,0,1,1,1 -t3s"] {
-      count = Watcher.ids.size
-      expect run_command("{start} echoes{texts.join("")}") == needs_dashes()
+      count = Watcher.runs.size
+      expect run_command("{start} pass{texts.join("")}") == needs_dashes()
       for at in 0..=texts.size {
-        expect run_command("{start} echoes{texts[..at].join("")} --{texts[at..].join("")}")
+        expect run_command("{start} pass{texts[..at].join("")} --{texts[at..].join("")}")
           == needs_dashes()
       }
 
-      expect run_command("{start} -- echoes{texts.join("")}").stdout.contains("0 mutants")
-      expect Watcher.ids[count..] == [texts.join("")]
+      expect run_command("{start} -- pass{texts.join("")}").stdout.contains("0 mutants")
+      expect Watcher.runs[count..].map(run => run.arguments) == [words.map(word => "{word.text}")]
     }
   })
 }
@@ -407,11 +404,11 @@ test "the pipeline may follow -- too, and a wrong option before -- is still name
 }
 
 test "run gives its help with or without --" with scenarios {
-  arguments = each("run --help", "run half -h", "run -j 2 half --help", "run half -h -- uneven")
+  arguments = each("run --help", "run half -h", "run -j 2 half --help", "run half -h -- pass")
   with_tool(() => {
     result = run_command(arguments)
     expect result.exit_code == 0 and result.stdout.starts_with("usage: transmute run ")
-    expect Watcher.ids.is_empty()
+    expect Watcher.runs.is_empty()
   })
 }
 
@@ -420,7 +417,7 @@ test "a signal ends the run with no report, and leaves no mutant on the disk" wi
   (waiting_on, file_count) = each(("original", 2), ("1-transpose", 3))
   (signal, exit_code) = each((unix.SignalKind.int, 130), (:term, 143), (:hup, 129), (:quit, 131))
   with_tool(() => {
-    process = start_command("run half -- hangs {waiting_on}")
+    process = start_command("run half -- told {waiting_on}=hangs")
     expect process.wait_for_exit(10s) is none
     expect scenarios.count_files_containing("q = quat") == file_count
     process.signal(signal)
@@ -433,21 +430,21 @@ test "a signal ends the run with no report, and leaves no mutant on the disk" wi
 test "an interrupted test gets SIGTERM, and a second to act on it" with scenarios {
   waiting_on = each("original", "1-transpose")
   with_tool(() => {
-    process = start_command("run half -- stubborn {waiting_on}")
+    process = start_command("run half -- told {waiting_on}=resists")
     expect process.wait_for_exit(10s) is none
     process.signal(:int)
     expect process.wait_for_exit(900ms) is none
-    expect Watcher.ids == ["{waiting_on} got SIGTERM"]
+    expect Watcher.got_sigterm == [waiting_on]
     expect process.wait_for_exit(200ms) == 130
   })
 }
 
 test "a test gets SIGTERM after 60s by default, and SIGKILL a second later" with scenarios {
   with_tool(() => {
-    process = start_command("run half -- stubborn 1-drop-normalization")
-    expect process.wait_for_exit(59.9s) is none and Watcher.ids.is_empty()
+    process = start_command("run half -- told 1-drop-normalization=resists")
+    expect process.wait_for_exit(59.9s) is none and Watcher.got_sigterm.is_empty()
     expect process.wait_for_exit(1s) is none
-    expect Watcher.ids == ["1-drop-normalization got SIGTERM"]
+    expect Watcher.got_sigterm == ["1-drop-normalization"]
     expect process.wait_for_exit(200ms) == 1
     expect process.stdout().contains("1-drop-normalization  timed out")
   })
@@ -495,11 +492,11 @@ test "a wrong option is refused by name, before any test is run" with scenarios 
     ),
   )
   with_tool(() => {
-    for command in ["list turret {options}", "run turret {options} -- uneven"] {
+    for command in ["list turret {options}", "run turret {options} -- pass"] {
       expect run_command(command) == refusal(message)
     }
 
-    expect Watcher.ids.is_empty()
+    expect Watcher.runs.is_empty()
   })
 }
 
@@ -516,7 +513,7 @@ test "a tolerated mutant still survives, but the run passes" with scenarios {
 
     """
   with_tool(() => {
-    expect run_command("run fix --box 0,0,0,1,2,3 --tolerance 1e-5 -- told 1-transpose rejects")
+    expect run_command("run fix --box 0,0,0,1,2,3 --tolerance 1e-5 -- told 1-transpose=rejects")
       == CommandResult { stdout: expected }
   })
 }
@@ -564,7 +561,7 @@ test "a mutant that timed out isn't tolerated, and gets no check" with scenarios
 
     """
   tolerance = each("1e-5", "1e-7")
-  behaviors = "1-transpose rejects 1-drop-normalization hangs"
+  behaviors = "1-transpose=rejects 1-drop-normalization=hangs"
   with_tool(() => {
     expect run_command(
       "run fix --box 0,0,0,1,2,3 --tolerance {tolerance} -t 2s -- told {behaviors}"
@@ -587,7 +584,7 @@ test "a survivor that matters gets a check" with scenarios {
     """
   with_tool(() => {
     options = "--box 0,0,0,1000,2000,3000 --tolerance 1e-5"
-    expect run_command("run fix {options} -- told 1-transpose rejects")
+    expect run_command("run fix {options} -- told 1-transpose=rejects")
       == CommandResult { exit_code: 1, stdout: expected }
   })
 }
@@ -616,7 +613,7 @@ test "the options add the plain model's advice, and change no verdict, count or 
   var told = "told", survivors = List<model.Survivor>(), has_timeout = false
   for index, id in mutation.ids(original) {
     (behavior, mutated) = (behaviors[index % 5], mutation.apply(original, id))
-    told.add(" {id.label()} {behavior.name}")
+    told.add(" {id.label()}={behavior.name}")
     if model.moves_alike(original, mutated) { continue }
     if behavior == :passes {
       survivors.push(model.Survivor { label: id.label(), mutated })
@@ -726,7 +723,7 @@ test "each rounded check has the fewest places with which the plain model says t
   for index, id in mutation.ids(original) {
     mutated = mutation.apply(original, id)
     mutated_by[id.label()] = mutated
-    if is_killed[index % 5] { told.add(" {id.label()} rejects") }
+    if is_killed[index % 5] { told.add(" {id.label()}=rejects") }
     is_tolerated = not is_killed[index % 5]
       and region.corners()
         .all(corner => model.distance_at(corner, original, mutated) <= slack.tolerance)
@@ -757,13 +754,13 @@ test "--decimals has to be a whole number from 0 to 15, or no test is run" with 
   places = each("16", "-1", "1.5", "1e1", "two", "99999999999999999999")
   options = "--box 0,0,0,1,1,1 --tolerance 0.001 --decimals {places}"
   with_tool(() => {
-    for command in ["list turret {options}", "run turret {options} -- uneven"] {
+    for command in ["list turret {options}", "run turret {options} -- pass"] {
       result = run_command(command)
       expect result.exit_code == 2 and result.stdout == ""
       expect result.stderr.lines()[0].contains("--decimals")
     }
 
-    expect Watcher.ids.is_empty()
+    expect Watcher.runs.is_empty()
   })
 }
 
@@ -789,7 +786,7 @@ test "run --decimals rounds where a check goes, and not the table" with scenario
 
     """
   options = "--box -0.5,-0.25,0,0.5,0.25,1 --tolerance 0.5 --decimals 2"
-  behaviors = "2-drop-normalization rejects 6-swap-order rejects 7-swap-order rejects"
+  behaviors = "2-drop-normalization=rejects 6-swap-order=rejects 7-swap-order=rejects"
   with_tool(() => {
     expect run_command("run turret {options} -- told {behaviors}")
       == CommandResult { exit_code: 1, stdout: expected }
@@ -820,10 +817,10 @@ test "--decimals changes nothing if no check is needed" with scenarios {
 test "--decimals doesn't round what the test is given" with scenarios {
   command = "run turret --jobs 1 --box 0,0,0,1,1,1 --tolerance 1"
   with_tool(() => {
-    _ = run_command("{command} -- notes \{}")
-    given = Watcher.ids
-    _ = run_command("{command} --decimals 0 -- notes \{}")
-    expect given.size == 12 and Watcher.ids == given + given
+    _ = run_command("{command} -- pass")
+    _ = run_command("{command} --decimals 0 -- pass")
+    given = Watcher.runs.map(run => (run.id, run.source, run.matrix))
+    expect given.size == 24 and given[..12] == given[12..]
   })
 }
 
@@ -857,8 +854,8 @@ test "a tolerance that an equivalent mutant exceeds is refused, before any test 
   with_tool(() => {
     scenarios.write_file("far", source)
     expect run_command("list far --box {box} --tolerance 1e-6") == expected
-    expect run_command("run far --box {box} --tolerance 1e-6 -- uneven") == expected
-    expect Watcher.ids.is_empty()
+    expect run_command("run far --box {box} --tolerance 1e-6 -- pass") == expected
+    expect Watcher.runs.is_empty()
   })
 }
 
@@ -888,8 +885,8 @@ test "a rounded check passes on an equivalent mutant, whatever the test did on t
   command = each(
     "list far {options}",
     "run far {options} -- pass",
-    "run far {options} -- told 3-swap-order rejects",
-    "run far {options} -t 2s -- told 3-swap-order hangs",
+    "run far {options} -- told 3-swap-order=rejects",
+    "run far {options} -t 2s -- told 3-swap-order=hangs",
   )
   with_tool(() => {
     scenarios.write_file("far", source)
@@ -903,7 +900,7 @@ test "a rounded check needn't pass on a small change that was killed or timed ou
   options = "-t 2s --box 0,0,0,0,0,0 --tolerance 0.5 --decimals 0"
   with_tool(() => {
     scenarios.write_file("slide", samples.slide)
-    expect run_command("run slide {options} -- told 3-swap-order {behavior}").stdout
+    expect run_command("run slide {options} -- told 3-swap-order={behavior}").stdout
       .contains("check: 0 0 0 goes to {target}, ")
   })
 }
