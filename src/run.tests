@@ -9,6 +9,7 @@ import ./model
 import ./mutation
 import ./parser
 import ./pipeline { Pipeline, Vector }
+import ./printed_checks { checks_in, expect_checks_to_work, point_in, without_target }
 import ./rounding { Places }
 import ./samples { Region, Sample }
 
@@ -597,11 +598,6 @@ table Slack | tolerance: F64 {
   wide      | 7.65432
 }
 
-fn without_target(line: Str) -> Text {
-  (corner, some(rest)) = line.cut_text(" goes to ") else return line
-  "{corner}{rest[rest.find_or_end(',')..]}"
-}
-
 test "the options add the plain model's advice, and change no verdict, count or score" (
   sample: Sample,
   region: Region,
@@ -647,26 +643,6 @@ test "the options add the plain model's advice, and change no verdict, count or 
   })
 }
 
-// Writes a test from the checks that `list` prints, and runs it.
-fn expect_checks_to_work(source: Str, box: Str, tolerance: Str, places: Places? = none) {
-  scenarios.write_file("sample", source)
-  var options = "--box {box} --tolerance {tolerance}"
-  if places is some(count) { options.add(" --decimals {count}") }
-  listed = run_command("list sample {options}")
-  expect listed.exit_code == 0
-
-  var command = "measures {tolerance}", tolerated = ""
-  for line in listed.stdout.lines() {
-    if line.starts_with("tolerated: ") { tolerated = line }
-    check = line.strip_prefix("check:") else continue
-    command.add(check.cut(',').0.replace(" goes to", ""))
-  }
-
-  result = run_command("run sample {options} -- {command}")
-  expect result.exit_code == 0 and not result.stdout.contains("warning")
-  expect result.stdout.ends_with("\n{tolerated}\n")
-}
-
 test "a test with the printed checks passes, and kills all but the tolerated mutants" (
   sample: Sample,
   region: Region,
@@ -698,20 +674,6 @@ test "the printed checks work however coarsely they're rounded" (
   })
 }
 
-data PrintedCheck { corner: Vector, target: Vector, named: List<Text> }
-
-fn checks_in(report: Str) -> List<PrintedCheck> {
-  report.lines().filter_map(line => {
-    (points, names) = (try line.strip_prefix("check: ")).cut_text(", which catches ")
-    [x, y, z, _, _, to_x, to_y, to_z] = numbers_in(points) else panic("a check has two points")
-    PrintedCheck {
-      corner: Vector { x, y, z },
-      target: Vector { x: to_x, y: to_y, z: to_z },
-      named: (names else panic("a check names a mutant")).split_text(", ").map(name => "{name}"),
-    }
-  })
-}
-
 test "each rounded check has the fewest places with which the plain model says that it works" (
   sample: Sample,
   region: Region,
@@ -739,12 +701,17 @@ test "each rounded check has the fewest places with which the plain model says t
       expect rounded.size == full.size
       for index, check in full {
         targets = List.filled_by(16 - places, more => {
-          check.target.map(number => rounding.to_places(number, places + more))
+          point_in(check.target).map(number => rounding.to_places(number, places + more))
         })
 
         to_fail = check.named.map(label => mutated_by.get(label) else panic("it names a mutant"))
-        expect rounded[index].target
-          == model.first_that_works(check.corner, targets, slack.tolerance, to_pass, to_fail)
+        expect point_in(rounded[index].target) == model.first_that_works(
+          point_in(check.corner),
+          targets,
+          slack.tolerance,
+          to_pass,
+          to_fail,
+        )
       }
     }
   })
