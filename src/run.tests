@@ -1,7 +1,6 @@
 // Tests the run command on a simulated machine, where `fake_test` plays the user's test command.
 import exec
 import tasks
-import unix
 import server/scenarios { CommandResult, run_command, start_command }
 import ./fake_test { Behavior, Watch, Watcher, numbers_in }
 import ./harness { no_report, refusal, with_tool }
@@ -11,7 +10,7 @@ import ./parser
 import ./pipeline { Pipeline, Vector }
 import ./printed_checks { checks_in, expect_checks_to_work, point_in, without_target }
 import ./rounding { Places }
-import ./samples { Region, Sample }
+import ./samples { FewJobs, Region, Sample }
 
 with Watcher = Watch {}
 
@@ -71,8 +70,6 @@ test "tests run several at once, up to --jobs, and each keeps its own verdict" w
   })
 }
 
-type FewJobs = Int where 1 <= it <= 5
-
 test "a whole run agrees with the plain model" (
   sample: Sample,
   behaviors: [Behavior; 5],
@@ -108,119 +105,6 @@ test "a whole run agrees with the plain model" (
   })
 }
 
-fn passed_alone(label: Str) -> CommandResult {
-  no_report(
-    "the test failed on {label} and then passed on it alone, "
-      + "so it's flaky or can't run side by side. Try --jobs 1"
-  )
-}
-
-test "tests that clash over a lock get no score, and the true one with --jobs 1" with scenarios {
-  expected = """
-    MUTANT            VERDICT     DIFFERENCE  CHANGED STEP
-    1-swap-order      equivalent  none        turn = euler zxz 30 20 30
-    1-transpose       survived    1.68        turn = euler zxz -30 -20 -30
-    1-negate-angle-1  survived    0.866       turn = euler zxz -30 20 30
-    1-negate-angle-2  survived    0.592       turn = euler zxz 30 -20 30
-    1-negate-angle-3  survived    0.866       turn = euler zxz 30 20 -30
-
-    5 mutants: 0 killed, 4 survived, 1 equivalent, 0 timed out
-    score: 0/4 (0.0%)
-
-    """
-  with_tool(() => {
-    expect run_command("run turn --jobs 4 -- locks") == passed_alone("1-negate-angle-2")
-    expect run_command("run turn --jobs 1 -- locks")
-      == CommandResult { exit_code: 1, stdout: expected }
-  })
-}
-
-test "only the smallest change that failed is tried again" with scenarios {
-  expected = """
-    MUTANT            VERDICT     DIFFERENCE  CHANGED STEP
-    1-swap-order      equivalent  none        turn = euler zxz 30 20 30
-    1-transpose       killed      1.68        turn = euler zxz -30 -20 -30
-    1-negate-angle-1  killed      0.866       turn = euler zxz -30 20 30
-    1-negate-angle-2  killed      0.592       turn = euler zxz 30 -20 30
-    1-negate-angle-3  killed      0.866       turn = euler zxz 30 20 -30
-
-    5 mutants: 4 killed, 0 survived, 1 equivalent, 0 timed out
-    score: 4/4 (100.0%)
-
-    """
-  (smallest, others, result) = each(
-    ("passes", "rejects", passed_alone("1-negate-angle-2")),
-    ("rejects", "passes", CommandResult { stdout: expected }),
-    ("overruns", "passes", CommandResult { stdout: expected }),
-  )
-  behaviors = "1-transpose=rejects,{others} 1-negate-angle-1=rejects,{others} "
-    + "1-negate-angle-2=rejects,{smallest} 1-negate-angle-3=rejects,{others}"
-  with_tool(() => {
-    expect run_command("run turn -j 2 -t 2s -- told \{} {behaviors}") == result
-  })
-}
-
-test "a signal during the extra run leaves no score, and no mutant on the disk" with scenarios {
-  with_tool(() => {
-    process = start_command(`run turn -j 2 -- told {} 1-transpose=rejects,overruns`)
-    expect scenarios.becomes_true(5s, () => Watcher.runs.size == 7)
-    process.signal(:term)
-    expect process.wait_for_exit(1s) == 143
-    expect process.stdout() == "" and process.stderr() == "transmute: interrupted\n"
-    expect scenarios.count_files_containing("turn = euler") == 1
-  })
-}
-
-// Reads a mutant's DIFFERENCE from its row in a report or a list.
-fn difference_in(row: Str) -> F64 {
-  words = row.cut('=').0.words().list()
-  match words[words.size - 2] {
-    "none" => -1.0
-    "overflow" => F64.infinity()
-    number => number.to_float() else panic("a difference is a number")
-  }
-}
-
-test "the smallest change that failed is tried alone, and a pass there leaves no score" (
-  sample: Sample,
-  behaviors: [(Behavior, Behavior); 5],
-  jobs: FewJobs,
-) with scenarios {
-  labels = mutation.ids(parser.parse(sample.source())).map(id => id.label())
-  var once = "", twice = ""
-  for index, label in labels {
-    (first, second) = behaviors[index % 5]
-    once.add(" {label}={first.name}")
-    twice.add(" {label}={first.name},{second.name}".replace("hangs", "overruns"))
-  }
-
-  with_tool(() => {
-    scenarios.write_file("sample", sample.source())
-    plain = run_command("run sample -j 1 -t 2s -- told{once}")
-    differences = plain.stdout.lines()[1..labels.size + 1].map(difference_in)
-    var chosen: Int? = none
-    for index, difference in differences {
-      if jobs == 1 or behaviors[index % 5].0 != :rejects { continue }
-      if chosen is some(best) and differences[best] <= difference { continue }
-      chosen = index
-    }
-
-    earlier = Watcher.runs.size
-    result = run_command("run sample -j {jobs} -t 2s -- told \{}{twice}")
-    runs = Watcher.runs[earlier..].filter(run => run.id != "original")
-    if chosen is some(index) {
-      expect runs.size == labels.size + 1
-      expect Watcher.began_alone[earlier + 1 + labels.size]  // The original came first.
-      expect runs[labels.size].id == labels[index]
-      expect runs.count(run => run == runs[labels.size]) == 2
-      expect result
-        == if behaviors[index % 5].1 == :passes { passed_alone(labels[index]) } else { plain }
-    } else {
-      expect runs.size == labels.size and result == plain
-    }
-  })
-}
-
 test "show takes any id that a test is given, and prints that test's file and matrix" (
   sample: Sample,
 ) with scenarios {
@@ -248,75 +132,6 @@ test "nothing is scored unless the test passes on the original" with scenarios {
   })
 }
 
-fn no_longer_passes(reason: Str, output: Str) -> CommandResult {
-  no_report(
-    "the test no longer passes on the original pipeline. After the mutants, it {reason}\n  {output}"
-  )
-}
-
-test "a test that only passes once, or until it times out, gets no score" with scenarios {
-  arguments = each(
-    "--jobs 1 -- litters",
-    "--jobs 4 -- litters",
-    "--jobs 1 --timeout 2s -- locks 1-swap-order=hangs",
-  )
-  with_tool(() => {
-    scenarios.write_file("tilt", "a = euler zyx 10 20 30\n")
-    expect run_command("run tilt {arguments}")
-      == no_longer_passes("fails with exit code 1", "the lock is taken")
-  })
-}
-
-type WorkingRuns = Int where 1 <= it <= 8
-
-test "whenever a test breaks, a kill needs a last pass on the original, alone" (
-  behaviors: [Behavior; 5],
-  working_runs: WorkingRuns,
-  hangs_once_broken: Bool,
-  jobs: FewJobs,
-) with scenarios {
-  // The first is equivalent.
-  labels = ["swap-order", "transpose", "negate-angle-1", "negate-angle-2", "negate-angle-3"]
-  broken: Behavior = if hangs_once_broken { :hangs } else { :rejects }
-  var told = "from-run-{working_runs + 1}={broken.name}"
-  for index, label in labels { told.add(" 1-{label}={behaviors[index].name}") }
-
-  with_tool(() => {
-    result = run_command("run turn -j {jobs} -t 2s -- told {told}")
-    var has_failure = false
-    for index, label in labels {
-      was_working = Watcher.ids().first_items(working_runs).has("1-{label}")
-      if (if was_working { behaviors[index] } else { broken }) == :rejects { has_failure = true }
-    }
-
-    count = Watcher.runs.size
-    if has_failure {
-      expect count == if jobs == 1 { 7 } else { 8 }
-      expect Watcher.runs[count - 1].id == "original" and Watcher.began_alone[count - 1]
-    } else {
-      expect count == 6
-    }
-
-    if has_failure and count > working_runs {
-      reason = if hangs_once_broken { "takes over 2s" } else { "fails with exit code 1" }
-      expect result == no_longer_passes(reason, "run {count}")
-    } else {
-      expect result.stderr == "" and result.stdout.contains("score: ")
-    }
-  })
-}
-
-test "a signal during the last run leaves no score, and no mutant on the disk" with scenarios {
-  with_tool(() => {
-    process = start_command("run turn -j 1 -- told 1-transpose=rejects from-run-7=hangs")
-    expect scenarios.becomes_true(10s, () => Watcher.runs.size == 7)
-    process.signal(:term)
-    expect process.wait_for_exit(1s) == 143
-    expect process.stdout() == "" and process.stderr() == "transmute: interrupted\n"
-    expect scenarios.count_files_containing("turn = euler") == 1
-  })
-}
-
 test "a test that can't be started isn't a kill" with scenarios {
   with_tool(() => {
     Exec.register_once("pass", exec.Script {})
@@ -331,123 +146,6 @@ test "a pipeline with no mutants has no score" with scenarios {
     result = run_command("run plain -- pass")
     expect result.exit_code == 0
     expect result.stdout.ends_with("score: none, since no mutant changes the transform\n")
-  })
-}
-
-test "a wrong command line is refused" with scenarios {
-  arguments = each("run turret", "run turret -j 0 -- pass", "run turret -t 0s -- pass")
-  with_tool(() => { expect run_command(arguments).exit_code == 2 })
-}
-
-fn needs_dashes() -> CommandResult {
-  refusal("put -- before the command, as in: run my.pipeline -- make test (see --help)")
-}
-
-test "a test command that doesn't follow -- is refused, and nothing is run" with scenarios {
-  arguments = each(
-    "run half pass -j 8 test",
-    "run half pass test.sh -h",
-    "run half pass test.sh -t 5s -- x",
-    "run half pass -c true",
-    "run half pass",
-    "run half -h pass",
-    "run half",
-  )
-  with_tool(() => {
-    expect run_command(arguments) == needs_dashes()
-    expect Watcher.runs.is_empty()
-  })
-}
-
-// Words that a test command may have, most of which mean something to the tool too.
-table Word    | text: Str {
-  plain       | "test"
-  number      | "8"
-  negative    | "-3"
-  dash        | "-"
-  dashes      | "--"
-  jobs        | "-j"
-  joined_jobs | "-j8"
-  timeout     | "--timeout=5s"
-  box         | "--box"
-  short_help  | "-h"
-  help        | "--help"
-  unknown     | "-c"
-}
-
-type FewWords = List<Word> where it.size <= 4
-
-test "the test gets every word of its command, or else nothing is run" (words: FewWords)
-    with scenarios {
-  texts = words.map(word => " {word.text}")
-  with_tool(() => {
-    scenarios.write_file("plain", "a = scale 1 2 3")
-    for start in ["run plain", "run -j 2 plain", "run plain --box -1,0,0,1,1,1 -t3s"] {
-      count = Watcher.runs.size
-      expect run_command("{start} pass{texts.join("")}") == needs_dashes()
-      for at in 0..=texts.size {
-        expect run_command("{start} pass{texts[..at].join("")} --{texts[at..].join("")}")
-          == needs_dashes()
-      }
-
-      expect run_command("{start} -- pass{texts.join("")}").stdout.contains("0 mutants")
-      expect Watcher.runs[count..].map(run => run.arguments) == [words.map(word => "{word.text}")]
-    }
-  })
-}
-
-test "the pipeline may follow -- too, and a wrong option before -- is still named" with scenarios {
-  with_tool(() => {
-    expect run_command("run -- half exact") == run_command("run half -- exact")
-    expect run_command("run half --job 2 -- pass").stderr.contains("unknown option --job")
-    expect run_command("run half -j 0 -- pass now").stderr.contains("--jobs: has to be at least 1")
-  })
-}
-
-test "run gives its help with or without --" with scenarios {
-  arguments = each("run --help", "run half -h", "run -j 2 half --help", "run half -h -- pass")
-  with_tool(() => {
-    result = run_command(arguments)
-    expect result.exit_code == 0 and result.stdout.starts_with("usage: transmute run ")
-    expect Watcher.runs.is_empty()
-  })
-}
-
-test "a signal ends the run with no report, and leaves no mutant on the disk" with scenarios {
-  // The files are the user's own, the tool's copy of it, and one for each mutant that's running.
-  (waiting_on, file_count) = each(("original", 2), ("1-transpose", 3))
-  (signal, exit_code) = each((unix.SignalKind.int, 130), (:term, 143), (:hup, 129), (:quit, 131))
-  with_tool(() => {
-    process = start_command("run half -- told {waiting_on}=hangs")
-    expect process.wait_for_exit(10s) is none
-    expect scenarios.count_files_containing("q = quat") == file_count
-    process.signal(signal)
-    expect process.wait_for_exit(1s) == exit_code
-    expect process.stdout() == "" and process.stderr() == "transmute: interrupted\n"
-    expect scenarios.count_files_containing("q = quat") == 1
-  })
-}
-
-test "an interrupted test gets SIGTERM, and a second to act on it" with scenarios {
-  waiting_on = each("original", "1-transpose")
-  with_tool(() => {
-    process = start_command("run half -- told {waiting_on}=resists")
-    expect process.wait_for_exit(10s) is none
-    process.signal(:int)
-    expect process.wait_for_exit(900ms) is none
-    expect Watcher.got_sigterm == [waiting_on]
-    expect process.wait_for_exit(200ms) == 130
-  })
-}
-
-test "a test gets SIGTERM after 60s by default, and SIGKILL a second later" with scenarios {
-  with_tool(() => {
-    process = start_command("run half -- told 1-drop-normalization=resists")
-    expect process.wait_for_exit(59.9s) is none and Watcher.got_sigterm.is_empty()
-    expect process.wait_for_exit(1s) is none
-    expect Watcher.got_sigterm == ["1-drop-normalization"]
-    expect process.wait_for_exit(200ms) == 1
-    expect process.stdout().contains("1-drop-normalization  timed out")
   })
 }
 

@@ -5,6 +5,7 @@ import sim
 import system { Disks, FakeDisk }
 import unix
 import ./parser
+import ./samples { FewJobs }
 
 // Each start saves one file.
 type SlowSaves { each_takes: Duration }
@@ -77,7 +78,6 @@ test "a test times out even while others are being started" {
 
 type Tenths = Int where 0 <= it <= 30
 type StartTenths = Int where 0 <= it <= 5
-type FewJobs = Int where 1 <= it <= 6
 
 // The runner can't look at a test in the middle of a start, so one that ends that soon after its
 // timeout may go either way.

@@ -61,6 +61,8 @@ pub fn Sample.source(self) -> Text {
   source
 }
 
+pub type FewJobs = Int where 1 <= it <= 6
+
 // A box, by two ends on each axis in either order. It's often flat.
 pub data Region { ends: [(Number, Number); 3] }
 
