@@ -1,6 +1,11 @@
+import server/scenarios { CommandResult, run_command, write_file }
+import ./fake_test { Watch, Watcher }
+import ./harness { with_tool }
 import ./model
 import ./mutation
 import ./samples { Region, Sample }
+
+with Watcher = Watch {}
 
 fn gauge_of(source: Str, box: Str, tolerance: Str? = none) -> Gauge {
   read(equivalence.estimate(parser.parse(source)), box, tolerance)
@@ -116,6 +121,47 @@ test "a shift can be held even if the difference can't" {
   source = "{quarter_turn}\nsize = scale 1e308 1e308 1\nall = compose e size"
   expect mutant_of(source, "1-transpose").difference_text() == "overflow"
   expect shift_of(source, "1-transpose", "0,0,0,1e-300,0,1") == "2e+08"
+}
+
+test "list --box shows how far each mutant moves the model" with scenarios {
+  expected = """
+    MUTANT                DIFFERENCE  SHIFT  CHANGED STEP
+    2-transpose           2.82        2.83   pitch = quat -1 0 0 4 normalize
+    2-negate-quaternion   none        none   pitch = quat -1 0 0 -4 normalize
+    2-drop-normalization  22.6        23.4   pitch = quat 1 0 0 4
+    3-swap-order          none        none   yaw = euler zxy 0 0 30
+    3-transpose           2.65        2.81   yaw = euler zxy 0 0 -30
+    3-negate-angle-1      2.65        2.81   yaw = euler yxz -30 0 0
+    3-negate-angle-2      none        none   yaw = euler yxz 30 0 0
+    3-negate-angle-3      none        none   yaw = euler yxz 30 0 0
+    5-swap-order          0.235       0.387  aim = compose yaw pitch
+    6-swap-order          1           1.47   barrel = compose aim size
+    7-swap-order          7.29        12.5   world = compose mount barrel
+
+    11 mutants, 4 equivalent
+
+    """
+  with_tool(() => {
+    expect run_command("list turret --box -0.5,-0.25,0,0.5,0.25,1")
+      == CommandResult { stdout: expected }
+  })
+}
+
+test "run --box adds a column, and changes nothing else" with scenarios {
+  expected = """
+    MUTANT                VERDICT     DIFFERENCE  SHIFT  CHANGED STEP
+    1-transpose           equivalent  none        none   q = quat 0 0 -2 0 normalize
+    1-negate-quaternion   equivalent  none        none   q = quat 0 0 -2 0 normalize
+    1-drop-normalization  survived    6           0      q = quat 0 0 2 0
+
+    3 mutants: 0 killed, 1 survived, 2 equivalent, 0 timed out
+    score: 0/1 (0.0%)
+
+    """
+  with_tool(() => {
+    expect run_command("run half --box 0,0,0,0,0,1 -- pass")
+      == CommandResult { exit_code: 1, stdout: expected }
+  })
 }
 
 fn is_tolerated(source: Str, label: Str, box: Str, tolerance: Str?) -> Bool {

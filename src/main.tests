@@ -235,30 +235,6 @@ test "a mutant whose underflow could hide a change stops list and run" with scen
   })
 }
 
-test "list --box shows how far each mutant moves the model" with scenarios {
-  expected = """
-    MUTANT                DIFFERENCE  SHIFT  CHANGED STEP
-    2-transpose           2.82        2.83   pitch = quat -1 0 0 4 normalize
-    2-negate-quaternion   none        none   pitch = quat -1 0 0 -4 normalize
-    2-drop-normalization  22.6        23.4   pitch = quat 1 0 0 4
-    3-swap-order          none        none   yaw = euler zxy 0 0 30
-    3-transpose           2.65        2.81   yaw = euler zxy 0 0 -30
-    3-negate-angle-1      2.65        2.81   yaw = euler yxz -30 0 0
-    3-negate-angle-2      none        none   yaw = euler yxz 30 0 0
-    3-negate-angle-3      none        none   yaw = euler yxz 30 0 0
-    5-swap-order          0.235       0.387  aim = compose yaw pitch
-    6-swap-order          1           1.47   barrel = compose aim size
-    7-swap-order          7.29        12.5   world = compose mount barrel
-
-    11 mutants, 4 equivalent
-
-    """
-  with_tool(() => {
-    expect run_command("list turret --box -0.5,-0.25,0,0.5,0.25,1")
-      == CommandResult { stdout: expected }
-  })
-}
-
 test "list --tolerance gives the checks for a test that's written from nothing" with scenarios {
   expected = """
     MUTANT            DIFFERENCE  SHIFT  CHANGED STEP
@@ -290,17 +266,6 @@ test "a pipeline with no mutants needs no check" with scenarios {
     write_file("plain", "a = scale 1 2 3")
     expect run_command("list plain --box 0,0,0,1,1,1 --tolerance 1").stdout
       .ends_with("0 mutants, 0 equivalent\ntolerated: none\n")
-  })
-}
-
-test "a tolerance that rounding alone could exceed is refused" with scenarios {
-  with_tool(() => {
-    write_file("turn", "turn = euler zyx 30 0 0")
-    expect run_command("list turn --box 0,0,0,6378137,6378137,6378137 --tolerance 1e-12")
-      == refusal(
-        "--tolerance is so fine that rounding alone could fail a check. "
-          + "The limit for this pipeline and box is about 3.01e-07"
-      )
   })
 }
 

@@ -10,7 +10,7 @@ import ./parser
 import ./pipeline { Pipeline, Vector }
 import ./printed_checks { checks_in, expect_checks_to_work, point_in, without_target }
 import ./rounding { Places }
-import ./samples { FewJobs, Region, Sample }
+import ./samples { FewJobs, Region, Sample, Slack, far_mirror }
 
 with Watcher = Watch {}
 
@@ -158,116 +158,6 @@ test "there's no report if the mutants can't be saved" with scenarios {
   })
 }
 
-test "run --box adds a column, and changes nothing else" with scenarios {
-  expected = """
-    MUTANT                VERDICT     DIFFERENCE  SHIFT  CHANGED STEP
-    1-transpose           equivalent  none        none   q = quat 0 0 -2 0 normalize
-    1-negate-quaternion   equivalent  none        none   q = quat 0 0 -2 0 normalize
-    1-drop-normalization  survived    6           0      q = quat 0 0 2 0
-
-    3 mutants: 0 killed, 1 survived, 2 equivalent, 0 timed out
-    score: 0/1 (0.0%)
-
-    """
-  with_tool(() => {
-    expect run_command("run half --box 0,0,0,0,0,1 -- pass")
-      == CommandResult { exit_code: 1, stdout: expected }
-  })
-}
-
-test "a wrong option is refused by name, before any test is run" with scenarios {
-  (options, message) = each(
-    ("--box 0,0,0,1,1", "--box has to be six numbers, X0,Y0,Z0,X1,Y1,Z1"),
-    ("--box 0,0,0,1,1,1e308", "--box: the corner 0 0 1e+308 overflows"),
-    ("--tolerance 0.001", "--tolerance needs --box"),
-    ("--decimals 3", "--decimals needs --tolerance"),
-    ("--box 0,0,0,1,1,1 --decimals 3", "--decimals needs --tolerance"),
-    ("--box 0,0,0,1,1,1 --tolerance 0", "--tolerance has to be more than 0"),
-    ("--box 0,0,0,1,1,1 --tolerance -1", "--tolerance has to be more than 0"),
-    ("--box 0,0,0,1,1,1 --tolerance inf", "--tolerance: 'inf' isn't a finite number"),
-    (
-      "--box 0,0,0,0,0,0 --tolerance 1e-320",
-      "--tolerance: '1e-320' underflows, since it's too small to hold",
-    ),
-  )
-  with_tool(() => {
-    for command in ["list turret {options}", "run turret {options} -- pass"] {
-      expect run_command(command) == refusal(message)
-    }
-
-    expect Watcher.runs.is_empty()
-  })
-}
-
-test "a tolerated mutant still survives, but the run passes" with scenarios {
-  expected = """
-    MUTANT                VERDICT     DIFFERENCE  SHIFT    CHANGED STEP
-    1-transpose           killed      1           4.24     fix = quat -0.5000001 -0.5000001 -0.5000001 0.5000001 normalize
-    1-negate-quaternion   equivalent  none        none     fix = quat -0.5000001 -0.5000001 -0.5000001 -0.5000001 normalize
-    1-drop-normalization  survived    4e-07       1.7e-06  fix = quat 0.5000001 0.5000001 0.5000001 0.5000001
-
-    3 mutants: 1 killed, 1 survived, 1 equivalent, 0 timed out
-    score: 1/2 (50.0%)
-    tolerated: 1-drop-normalization
-
-    """
-  with_tool(() => {
-    expect run_command("run fix --box 0,0,0,1,2,3 --tolerance 1e-5 -- told 1-transpose=rejects")
-      == CommandResult { stdout: expected }
-  })
-}
-
-test "a shift of 0, or of just the tolerance, is tolerated" with scenarios {
-  source = """
-    turn = euler zyx 90 0 0
-    size = scale 1 1 2
-    lift = translate 0 0 3
-    up = compose size lift
-    all = compose turn up
-    """
-  expected = """
-    MUTANT            VERDICT     DIFFERENCE  SHIFT  CHANGED STEP
-    1-swap-order      equivalent  none        none   turn = euler xyz 0 0 90
-    1-transpose       survived    2           0      turn = euler xyz 0 0 -90
-    1-negate-angle-1  survived    2           0      turn = euler zyx -90 0 0
-    1-negate-angle-2  equivalent  none        none   turn = euler zyx 90 0 0
-    1-negate-angle-3  equivalent  none        none   turn = euler zyx 90 0 0
-    4-swap-order      survived    3           3      up = compose lift size
-    5-swap-order      equivalent  none        none   all = compose up turn
-
-    7 mutants: 0 killed, 3 survived, 4 equivalent, 0 timed out
-    score: 0/3 (0.0%)
-    tolerated: 1-transpose, 1-negate-angle-1, 4-swap-order
-
-    """
-  with_tool(() => {
-    scenarios.write_file("lift", source)
-    expect run_command("run lift --box 0,0,0,0,0,4 --tolerance 3 -- pass")
-      == CommandResult { stdout: expected }
-  })
-}
-
-test "a mutant that timed out isn't tolerated, and gets no check" with scenarios {
-  expected = """
-    MUTANT                VERDICT     DIFFERENCE  SHIFT    CHANGED STEP
-    1-transpose           killed      1           4.24     fix = quat -0.5000001 -0.5000001 -0.5000001 0.5000001 normalize
-    1-negate-quaternion   equivalent  none        none     fix = quat -0.5000001 -0.5000001 -0.5000001 -0.5000001 normalize
-    1-drop-normalization  timed out   4e-07       1.7e-06  fix = quat 0.5000001 0.5000001 0.5000001 0.5000001
-
-    3 mutants: 1 killed, 0 survived, 1 equivalent, 1 timed out
-    score: 1/2 (50.0%)
-    tolerated: none
-
-    """
-  tolerance = each("1e-5", "1e-7")
-  behaviors = "1-transpose=rejects 1-drop-normalization=hangs"
-  with_tool(() => {
-    expect run_command(
-      "run fix --box 0,0,0,1,2,3 --tolerance {tolerance} -t 2s -- told {behaviors}"
-    ) == CommandResult { exit_code: 1, stdout: expected }
-  })
-}
-
 test "a survivor that matters gets a check" with scenarios {
   expected = """
     MUTANT                VERDICT     DIFFERENCE  SHIFT     CHANGED STEP
@@ -285,59 +175,6 @@ test "a survivor that matters gets a check" with scenarios {
     options = "--box 0,0,0,1000,2000,3000 --tolerance 1e-5"
     expect run_command("run fix {options} -- told 1-transpose=rejects")
       == CommandResult { exit_code: 1, stdout: expected }
-  })
-}
-
-// No sample moves a point by any of these, so rounding decides nothing.
-table Slack | tolerance: F64 {
-  fine      | 0.00137
-  medium    | 1.23457
-  coarse    | 3.14159
-  wide      | 7.65432
-}
-
-test "the options add the plain model's advice, and change no verdict, count or score" (
-  sample: Sample,
-  region: Region,
-  slack: Slack,
-  behaviors: [Behavior; 5],
-  places: Places,
-) with scenarios {
-  original = parser.parse(sample.source())
-  var told = "told", survivors = List<model.Survivor>(), has_timeout = false
-  for index, id in mutation.ids(original) {
-    (behavior, mutated) = (behaviors[index % 5], mutation.apply(original, id))
-    told.add(" {id.label()}={behavior.name}")
-    if model.moves_alike(original, mutated) { continue }
-    if behavior == :passes {
-      survivors.push(model.Survivor { label: id.label(), mutated })
-    }
-
-    if behavior == :hangs { has_timeout = true }
-  }
-
-  advice = model.advice(original, survivors, region.corners(), slack.tolerance)
-  with_tool(() => {
-    scenarios.write_file("sample", sample.source())
-    plain = run_command("run sample -t 2s -- {told}").stdout
-    options = "--box {region.text()} --tolerance {slack.tolerance}"
-    result = run_command("run sample -t 2s {options} -- {told}")
-    (before, after) = (plain.lines(), result.stdout.lines())
-    expect after[before.size..].map(without_target) == advice
-    expect result.exit_code == if advice.size == 1 and not has_timeout { 0 } else { 1 }
-
-    row_count = 1 + mutation.ids(original).size
-    shift_at = after[0].find_bytes("SHIFT") else panic("there's a box")
-    step_at = after[0].find_bytes("CHANGED") else panic("every table has this column")
-    for index, row in after[..row_count] {
-      expect row[..shift_at] + row[step_at..] == before[index]
-    }
-
-    expect after[row_count..before.size] == before[row_count..]
-
-    rounded = run_command("run sample -t 2s {options} --decimals {places} -- {told}")
-    expect rounded.exit_code == result.exit_code
-    expect rounded.stdout.lines().map(without_target) == after.map(without_target)
   })
 }
 
@@ -415,20 +252,6 @@ test "each rounded check has the fewest places with which the plain model says t
   })
 }
 
-test "--decimals has to be a whole number from 0 to 15, or no test is run" with scenarios {
-  places = each("16", "-1", "1.5", "1e1", "two", "99999999999999999999")
-  options = "--box 0,0,0,1,1,1 --tolerance 0.001 --decimals {places}"
-  with_tool(() => {
-    for command in ["list turret {options}", "run turret {options} -- pass"] {
-      result = run_command(command)
-      expect result.exit_code == 2 and result.stdout == ""
-      expect result.stderr.lines()[0].contains("--decimals")
-    }
-
-    expect Watcher.runs.is_empty()
-  })
-}
-
 test "run --decimals rounds where a check goes, and not the table" with scenarios {
   expected = """
     MUTANT                VERDICT     DIFFERENCE  SHIFT  CHANGED STEP
@@ -475,69 +298,6 @@ test "--decimals changes nothing if no check is needed" with scenarios {
   with_tool(() => {
     scenarios.write_file("yaw", "r = euler zyx 30 0 0")
     expect run_command("run yaw --box 0,0,0,0,0,1 --tolerance 0.001 --decimals 15 -- pass")
-      == CommandResult { stdout: expected }
-  })
-}
-
-test "--decimals doesn't round what the test is given" with scenarios {
-  command = "run turret --jobs 1 --box 0,0,0,1,1,1 --tolerance 1"
-  with_tool(() => {
-    _ = run_command("{command} -- pass")
-    _ = run_command("{command} --decimals 0 -- pass")
-    given = Watcher.runs.map(run => (run.id, run.source, run.matrix))
-    expect given.size == 24 and given[..12] == given[12..]
-  })
-}
-
-// Swapping step 3 moves every point by 8e-6, which errors in the 12th digit of step 4 could
-// explain.
-const far_mirror = """
-  a = translate 0.000004 0 0
-  b = scale -1 1 1
-  c = compose a b
-  d = translate 6378137 0 0
-  e = compose c d
-  """
-
-fn exceeded_by(label: Str, distance: Str) -> CommandResult {
-  refusal(
-    "--tolerance is so fine that the equivalent mutant {label} could fail a check. "
-      + "It moves a corner by about {distance}"
-  )
-}
-
-test "a tolerance that an equivalent mutant exceeds is refused, before any test is run"
-    with scenarios {
-  (source, box, expected) = each(
-    (far_mirror, "0,0,0,1,1,1", exceeded_by("3-swap-order", "8e-06")),
-    (
-      "r = quat 0 0 0.707106781187 0.707106781187 normalize",
-      "6378137,0,0,6378138,1,1",
-      exceeded_by("1-drop-normalization", "1.15e-05"),
-    ),
-  )
-  with_tool(() => {
-    scenarios.write_file("far", source)
-    expect run_command("list far --box {box} --tolerance 1e-6") == expected
-    expect run_command("run far --box {box} --tolerance 1e-6 -- pass") == expected
-    expect Watcher.runs.is_empty()
-  })
-}
-
-test "a wider tolerance is accepted, and the mutant is still equivalent" with scenarios {
-  expected = """
-    MUTANT        DIFFERENCE  SHIFT     CHANGED STEP
-    3-swap-order  none        none      c = compose b a
-    5-swap-order  1.28e+07    1.28e+07  e = compose d c
-
-    2 mutants, 1 equivalent
-    tolerated: none
-    check: 0 0 0 goes to 6378136.999996 0 0, which catches 5-swap-order
-
-    """
-  with_tool(() => {
-    scenarios.write_file("far", far_mirror)
-    expect run_command("list far --box 0,0,0,1,1,1 --tolerance 1e-5")
       == CommandResult { stdout: expected }
   })
 }

@@ -11,6 +11,16 @@ pub const slide = """
   e = compose c d
   """
 
+// Swapping step 3 moves every point by 8e-6, which errors in the 12th digit of step 4 could
+// explain.
+pub const far_mirror = """
+  a = translate 0.000004 0 0
+  b = scale -1 1 1
+  c = compose a b
+  d = translate 6378137 0 0
+  e = compose c d
+  """
+
 // Few numbers are used, so that steps often share an axis, cancel out or do nothing.
 pub table Number | value: F64 {
   zero           | 0.0
@@ -94,4 +104,12 @@ fn Region.points(self, fractions: [F64]) -> List<Vector> {
 
 fn Region.along(self, axis: Int, fractions: [F64]) -> List<F64> {
   fractions.map(fraction => @low(axis) + fraction * (@high(axis) - @low(axis)))
+}
+
+// No sample moves a point by any of these, so rounding decides nothing.
+pub table Slack | tolerance: F64 {
+  fine          | 0.00137
+  medium        | 1.23457
+  coarse        | 3.14159
+  wide          | 7.65432
 }
