@@ -1,6 +1,10 @@
-import ./equivalence
-import ./parser
-import ./samples
+import server/scenarios { CommandResult, run_command, write_file }
+import ./fake_test { Watch, Watcher }
+import ./harness { with_tool }
+import ./printed_checks { expect_checks_to_work }
+import ./samples { Region, Sample, Slack }
+
+with Watcher = Watch {}
 
 test smallest_cover {
   []                            => 0
@@ -17,65 +21,75 @@ test "the corner that catches the most needn't be checked" {
   expect smallest_cover(catchers) == 0b0110_0000
 }
 
-fn targets_of(source: Str, box: Str, tolerance: Str, places: Places) -> Text {
-  original = parser.parse(source)
-  gauge = gauges.read(equivalence.estimate(original), box, tolerance)
-  all = mutants.generate(original)
-  survivors = all.filter(mutant => not mutant.is_equivalent)
-  rounded(survivors, all.filter(mutant => mutant.is_equivalent), gauge, places)
-    .map(check => pipeline.vector_text(check.target))
-    .join(", ")
+test "list --tolerance gives the checks for a test that's written from nothing" with scenarios {
+  expected = """
+    MUTANT            DIFFERENCE  SHIFT  CHANGED STEP
+    1-swap-order      3           7.87   turn = euler zyx 90 0 90
+    1-transpose       1           6.16   turn = euler zyx -90 0 -90
+    1-negate-angle-1  4           7.21   turn = euler xyz -90 0 90
+    1-negate-angle-2  none        none   turn = euler xyz 90 0 90
+    1-negate-angle-3  4           8.94   turn = euler xyz 90 0 -90
+    3-swap-order      1           1.41   all = compose turn move
+
+    6 mutants, 1 equivalent
+    tolerated: 3-swap-order
+    check: 0 0 -2 goes to -1 3 -2, which catches 1-swap-order, 1-negate-angle-1
+    check: 0 3 2 goes to -4 -1 -2, which catches 1-swap-order, 1-transpose, 1-negate-angle-3
+
+    """
+  with_tool(() => {
+    write_file(
+      "turn",
+      "turn = euler xyz 90 0 90\nmove = translate -2 1 -1\nall = compose move turn",
+    )
+    expect run_command("list turn --box 0,0,-2,1,3,2 --tolerance 6")
+      == CommandResult { stdout: expected }
+  })
 }
 
-test "a check gets the fewest more places that let the original pass" {
-  (tolerance, target) =
-    each(("0.005", "0.87 0.5 0"), ("0.001", "0.866 0.5 0"), ("0.00001", "0.86603 0.5 0"))
-  expect targets_of("r = euler zyx 30 0 0", "1,0,0,1,0,0", tolerance, 2) == target
+test "a pipeline with no mutants needs no check" with scenarios {
+  with_tool(() => {
+    write_file("plain", "a = scale 1 2 3")
+    expect run_command("list plain --box 0,0,0,1,1,1 --tolerance 1").stdout
+      .ends_with("0 mutants, 0 equivalent\ntolerated: none\n")
+  })
 }
 
-test "it's the distance that counts, and not each coordinate" {
-  source = "a = translate 2.7 2.7 2.7\nb = scale 2 2 2\nc = compose a b"
-  expect targets_of(source, "0,0,0,0,0,0", "0.7", 0) == "5 5 5"
-  expect targets_of(source, "0,0,0,0,0,0", "0.6", 0) == "5.4 5.4 5.4"
+test "a survivor that matters gets a check" with scenarios {
+  expected = """
+    MUTANT                VERDICT     DIFFERENCE  SHIFT     CHANGED STEP
+    1-transpose           killed      1           4.24e+03  fix = quat -0.5000001 -0.5000001 -0.5000001 0.5000001 normalize
+    1-negate-quaternion   equivalent  none        none      fix = quat -0.5000001 -0.5000001 -0.5000001 -0.5000001 normalize
+    1-drop-normalization  survived    4e-07       0.0017    fix = quat 0.5000001 0.5000001 0.5000001 0.5000001
+
+    3 mutants: 1 killed, 1 survived, 1 equivalent, 0 timed out
+    score: 1/2 (50.0%)
+    tolerated: none
+    check: 0 0 3000 goes to 3000 0 0, which catches 1-drop-normalization
+
+    """
+  with_tool(() => {
+    options = "--box 0,0,0,1000,2000,3000 --tolerance 1e-5"
+    expect run_command("run fix {options} -- told 1-transpose=rejects")
+      == CommandResult { exit_code: 1, stdout: expected }
+  })
 }
 
-// The original puts the origin at twice `offset`, and its one mutant puts it at `offset`.
-fn doubled_move(offset: Str) -> Text {
-  "a = translate {offset} 0 0\nb = scale 2 1 1\nc = compose a b"
+test "a test with the printed checks passes, and kills all but the tolerated mutants" (
+  sample: Sample,
+  region: Region,
+  slack: Slack,
+) with scenarios {
+  with_tool(() => expect_checks_to_work(sample.source(), region.text(), "{slack.tolerance}"))
 }
 
-test "a check gets more places if it would let a survivor through" {
-  expect targets_of(doubled_move("0.6"), "0,0,0,0,0,0", "0.3", 0) == "1 0 0"
-  expect targets_of(doubled_move("0.6"), "0,0,0,0,0,0", "0.5", 0) == "1.2 0 0"
-}
-
-test "a check gets more places if a test's own rounding could decide it" {
-  expect targets_of(doubled_move("1.25"), "0,0,0,0,0,0", "0.5", 0) == "2.5 0 0"
-  expect targets_of(doubled_move("0.6"), "0,0,0,0,0,0", "0.399999999999999", 0) == "1.2 0 0"
-}
-
-test "a check stays in full if 15 places are too few" {
-  expect targets_of(doubled_move("1e-20"), "0,0,0,0,0,0", "1e-21", each(0, 15)) == "2e-20 0 0"
-}
-
-test "a fine tolerance costs no places if rounding loses nothing that matters" {
-  expect targets_of(doubled_move("1.0000000001"), "0,0,0,0,0,0", "1e-9", 0) == "2 0 0"
-}
-
-fn moved_and_turned(offset: Str) -> Text {
-  "turn = euler xyz 90 0 90\nmove = translate {offset}\nall = compose move turn"
-}
-
-test "only the check that needs more places gets them" {
-  expect targets_of(moved_and_turned("0.4 3 -2"), "-2,-2,-2,1,3,2.4", "8", 0)
-    == "-1 4 -2, -6 -0.4 -1.6"
-}
-
-test "a check gets more places even if another catches what it would let through" {
-  expect targets_of(moved_and_turned("1.4 2 -1"), "0,0,-2,1,3,2", "7", 0) == "-5 -1 1, -2 3 2.4"
-}
-
-test "a check gets more places if a test's own rounding could fail it on a tolerated mutant" {
-  expect targets_of(samples.slide, "0,0,0,0,0,0", "0.81", 0) == "0 0 5"
-  expect targets_of(samples.slide, "0,0,0,0,0,0", each("0.8", "0.800000000000001"), 0) == "0.4 0 5"
+test "the printed checks work on a tie, on the whole Earth, and on a mutant that overflows"
+    with scenarios {
+  (source, box, tolerance) = each(
+    ("a = translate 0.1 0 0\nb = scale 2 2 2\nc = compose a b", "0,0,0,1,1,1", "0.1"),
+    ("a = translate 0.1 0 0\nb = scale 4 4 4\nc = compose a b", "1,1,1,9,9,9", "0.3"),
+    ("q = quat 0.1 0.7 0.1 0.7000001 normalize", "0,0,0,6378137,6378137,6378137", "0.001"),
+    ("q = quat 0 0 1e200 1e200 normalize", "0,0,0,0,0,1", "0.5"),
+  )
+  with_tool(() => expect_checks_to_work(source, box, tolerance, each(none, 0, 2, 15)))
 }

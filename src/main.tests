@@ -234,157 +234,3 @@ test "a mutant whose underflow could hide a change stops list and run" with scen
     }
   })
 }
-
-test "list --tolerance gives the checks for a test that's written from nothing" with scenarios {
-  expected = """
-    MUTANT            DIFFERENCE  SHIFT  CHANGED STEP
-    1-swap-order      3           7.87   turn = euler zyx 90 0 90
-    1-transpose       1           6.16   turn = euler zyx -90 0 -90
-    1-negate-angle-1  4           7.21   turn = euler xyz -90 0 90
-    1-negate-angle-2  none        none   turn = euler xyz 90 0 90
-    1-negate-angle-3  4           8.94   turn = euler xyz 90 0 -90
-    3-swap-order      1           1.41   all = compose turn move
-
-    6 mutants, 1 equivalent
-    tolerated: 3-swap-order
-    check: 0 0 -2 goes to -1 3 -2, which catches 1-swap-order, 1-negate-angle-1
-    check: 0 3 2 goes to -4 -1 -2, which catches 1-swap-order, 1-transpose, 1-negate-angle-3
-
-    """
-  with_tool(() => {
-    write_file(
-      "turn",
-      "turn = euler xyz 90 0 90\nmove = translate -2 1 -1\nall = compose move turn",
-    )
-    expect run_command("list turn --box 0,0,-2,1,3,2 --tolerance 6")
-      == CommandResult { stdout: expected }
-  })
-}
-
-test "a pipeline with no mutants needs no check" with scenarios {
-  with_tool(() => {
-    write_file("plain", "a = scale 1 2 3")
-    expect run_command("list plain --box 0,0,0,1,1,1 --tolerance 1").stdout
-      .ends_with("0 mutants, 0 equivalent\ntolerated: none\n")
-  })
-}
-
-test "list --decimals rounds where a check goes, and nothing else" with scenarios {
-  command = "list turret --box -0.5,-0.25,0,0.5,0.25,1 --tolerance 0.001"
-  check = "check: -0.5 -0.25 0 goes to -0.491836 1.779412 5.148115, which catches 2-transpose, "
-    + "2-drop-normalization, 3-transpose, 3-negate-angle-1, 5-swap-order, 6-swap-order, 7-swap-order"
-  with_tool(() => {
-    (before_check, _) = run_command(command).stdout.cut_text("check: ")
-    expect run_command("{command} --decimals 6")
-      == CommandResult { stdout: "{before_check}{check}\n" }
-  })
-}
-
-test "a rounded number has no trailing zeros or sign of zero, and the corner stays in full"
-    with scenarios {
-  expected = """
-    MUTANT                DIFFERENCE  SHIFT  CHANGED STEP
-    1-transpose           2           2      r = quat 0 0 -1 1 normalize
-    1-negate-quaternion   none        none   r = quat 0 0 -1 -1 normalize
-    1-drop-normalization  1           1.41   r = quat 0 0 1 1
-
-    3 mutants, 1 equivalent
-    tolerated: none
-    check: -0.99996 0.00002 1.50004 goes to 0 -1 1.5, which catches 1-transpose, 1-drop-normalization
-
-    """
-  with_tool(() => {
-    write_file("quarter", "r = quat 0 0 1 1 normalize")
-    expect run_command(
-      "list quarter --box -0.99996,0.00002,1.50004,-0.99996,0.00002,1.50004 --tolerance 0.01 --decimals 4"
-    ) == CommandResult { stdout: expected }
-  })
-}
-
-test "a number is rounded as it's held, and a tie goes to the even digit" with scenarios {
-  expected = """
-    MUTANT            DIFFERENCE  SHIFT  CHANGED STEP
-    1-swap-order      none        none   r = euler xyz 0 0 180
-    1-transpose       none        none   r = euler xyz 0 0 -180
-    1-negate-angle-1  none        none   r = euler zyx -180 0 0
-    1-negate-angle-2  none        none   r = euler zyx 180 0 0
-    1-negate-angle-3  none        none   r = euler zyx 180 0 0
-    3-swap-order      2.25        2.37   all = compose m r
-
-    6 mutants, 5 equivalent
-    tolerated: none
-    check: 1 0 0 goes to 0.12 -0.38 2.67, which catches 3-swap-order
-
-    """
-  with_tool(() => {
-    write_file("ties", "r = euler zyx 180 0 0\nm = translate 1.125 -0.375 2.675\nall = compose r m")
-    expect run_command("list ties --box 1,0,0,1,0,0 --tolerance 0.5 --decimals 2")
-      == CommandResult { stdout: expected }
-  })
-}
-
-test "--decimals 0 gives whole numbers" with scenarios {
-  expected = """
-    MUTANT            DIFFERENCE  SHIFT     CHANGED STEP
-    1-swap-order      none        none      r = euler xyz 0 0 30
-    1-transpose       1           6.38e+06  r = euler xyz 0 0 -30
-    1-negate-angle-1  1           6.38e+06  r = euler zyx -30 0 0
-    1-negate-angle-2  none        none      r = euler zyx 30 0 0
-    1-negate-angle-3  none        none      r = euler zyx 30 0 0
-
-    5 mutants, 3 equivalent
-    tolerated: none
-    check: 6378137 100 0 goes to 5523579 3189155 0, which catches 1-transpose, 1-negate-angle-1
-
-    """
-  with_tool(() => {
-    write_file("earth", "r = euler zyx 30 0 0")
-    expect run_command("list earth --box 6378137,100,0,6378137,100,0 --tolerance 100 --decimals 0")
-      == CommandResult { stdout: expected }
-  })
-}
-
-test "a rounded check fails on the mutant that it names" with scenarios {
-  expected = """
-    MUTANT            DIFFERENCE  SHIFT  CHANGED STEP
-    1-swap-order      1.06        1.8    a = euler zyx 20 60 80
-    1-transpose       1.47        2.11   a = euler zyx -20 -60 -80
-    1-negate-angle-1  1.85        2.72   a = euler xyz -80 60 20
-    1-negate-angle-2  1.73        2.38   a = euler xyz 80 -60 20
-    1-negate-angle-3  0.674       0.967  a = euler xyz 80 60 -20
-
-    5 mutants, 0 equivalent
-    tolerated: 1-swap-order, 1-negate-angle-3
-    check: 0 1 1 goes to 1 -1 1, which catches 1-transpose, 1-negate-angle-1
-    check: 1 0 1 goes to 1.3 0.4 0.3, which catches 1-negate-angle-2
-
-    """
-  with_tool(() => {
-    write_file("tilt", "a = euler xyz 80 60 20\n")
-    expect run_command("list tilt --box 0,0,0,1,1,1 --tolerance 2 --decimals 0")
-      == CommandResult { stdout: expected }
-  })
-}
-
-test "a rounded check passes on a tolerated mutant" with scenarios {
-  expected = """
-    MUTANT            DIFFERENCE  SHIFT  CHANGED STEP
-    3-swap-order      0.4         0.4    c = compose a b
-    4-swap-order      none        none   d = euler xyz 90 0 0
-    4-transpose       10          10     d = euler xyz -90 0 0
-    4-negate-angle-1  none        none   d = euler zyx 0 0 90
-    4-negate-angle-2  none        none   d = euler zyx 0 0 90
-    4-negate-angle-3  10          10     d = euler zyx 0 0 -90
-    5-swap-order      5           7.07   e = compose d c
-
-    7 mutants, 3 equivalent
-    tolerated: 3-swap-order
-    check: 0 0 0 goes to 0.4 0 5, which catches 4-transpose, 4-negate-angle-3, 5-swap-order
-
-    """
-  with_tool(() => {
-    write_file("slide", samples.slide)
-    expect run_command("list slide --box 0,0,0,0,0,0 --tolerance 0.5 --decimals 0")
-      == CommandResult { stdout: expected }
-  })
-}

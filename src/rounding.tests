@@ -1,4 +1,9 @@
 import big { Integer }
+import server/scenarios { CommandResult, run_command, write_file }
+import ./fake_test { Watch, Watcher }
+import ./harness { with_tool }
+
+with Watcher = Watch {}
 
 fn text_of(number: F64, places: Places) -> Text { "{to_places(number, places)}" }
 
@@ -70,4 +75,68 @@ test "so is a tie, and a number just beside one" (count: i32, places: Places) {
       expect_to_round(number, places)
     }
   }
+}
+
+test "a rounded number has no trailing zeros or sign of zero, and the corner stays in full"
+    with scenarios {
+  expected = """
+    MUTANT                DIFFERENCE  SHIFT  CHANGED STEP
+    1-transpose           2           2      r = quat 0 0 -1 1 normalize
+    1-negate-quaternion   none        none   r = quat 0 0 -1 -1 normalize
+    1-drop-normalization  1           1.41   r = quat 0 0 1 1
+
+    3 mutants, 1 equivalent
+    tolerated: none
+    check: -0.99996 0.00002 1.50004 goes to 0 -1 1.5, which catches 1-transpose, 1-drop-normalization
+
+    """
+  with_tool(() => {
+    write_file("quarter", "r = quat 0 0 1 1 normalize")
+    expect run_command(
+      "list quarter --box -0.99996,0.00002,1.50004,-0.99996,0.00002,1.50004 --tolerance 0.01 --decimals 4"
+    ) == CommandResult { stdout: expected }
+  })
+}
+
+test "a number is rounded as it's held, and a tie goes to the even digit" with scenarios {
+  expected = """
+    MUTANT            DIFFERENCE  SHIFT  CHANGED STEP
+    1-swap-order      none        none   r = euler xyz 0 0 180
+    1-transpose       none        none   r = euler xyz 0 0 -180
+    1-negate-angle-1  none        none   r = euler zyx -180 0 0
+    1-negate-angle-2  none        none   r = euler zyx 180 0 0
+    1-negate-angle-3  none        none   r = euler zyx 180 0 0
+    3-swap-order      2.25        2.37   all = compose m r
+
+    6 mutants, 5 equivalent
+    tolerated: none
+    check: 1 0 0 goes to 0.12 -0.38 2.67, which catches 3-swap-order
+
+    """
+  with_tool(() => {
+    write_file("ties", "r = euler zyx 180 0 0\nm = translate 1.125 -0.375 2.675\nall = compose r m")
+    expect run_command("list ties --box 1,0,0,1,0,0 --tolerance 0.5 --decimals 2")
+      == CommandResult { stdout: expected }
+  })
+}
+
+test "--decimals 0 gives whole numbers" with scenarios {
+  expected = """
+    MUTANT            DIFFERENCE  SHIFT     CHANGED STEP
+    1-swap-order      none        none      r = euler xyz 0 0 30
+    1-transpose       1           6.38e+06  r = euler xyz 0 0 -30
+    1-negate-angle-1  1           6.38e+06  r = euler zyx -30 0 0
+    1-negate-angle-2  none        none      r = euler zyx 30 0 0
+    1-negate-angle-3  none        none      r = euler zyx 30 0 0
+
+    5 mutants, 3 equivalent
+    tolerated: none
+    check: 6378137 100 0 goes to 5523579 3189155 0, which catches 1-transpose, 1-negate-angle-1
+
+    """
+  with_tool(() => {
+    write_file("earth", "r = euler zyx 30 0 0")
+    expect run_command("list earth --box 6378137,100,0,6378137,100,0 --tolerance 100 --decimals 0")
+      == CommandResult { stdout: expected }
+  })
 }

@@ -7,9 +7,6 @@ import ./harness { no_report, refusal, with_tool }
 import ./model
 import ./mutation
 import ./parser
-import ./pipeline { Pipeline, Vector }
-import ./printed_checks { checks_in, expect_checks_to_work, point_in, without_target }
-import ./rounding { Places }
 import ./samples { FewJobs, Region, Sample, Slack, far_mirror }
 
 with Watcher = Watch {}
@@ -155,177 +152,5 @@ test "there's no report if the mutants can't be saved" with scenarios {
     result = run_command("run half -- pass")
     expect result.exit_code == 3 and result.stdout == ""
     expect result.stderr.starts_with("transmute: can't keep the mutants in a temporary folder: ")
-  })
-}
-
-test "a survivor that matters gets a check" with scenarios {
-  expected = """
-    MUTANT                VERDICT     DIFFERENCE  SHIFT     CHANGED STEP
-    1-transpose           killed      1           4.24e+03  fix = quat -0.5000001 -0.5000001 -0.5000001 0.5000001 normalize
-    1-negate-quaternion   equivalent  none        none      fix = quat -0.5000001 -0.5000001 -0.5000001 -0.5000001 normalize
-    1-drop-normalization  survived    4e-07       0.0017    fix = quat 0.5000001 0.5000001 0.5000001 0.5000001
-
-    3 mutants: 1 killed, 1 survived, 1 equivalent, 0 timed out
-    score: 1/2 (50.0%)
-    tolerated: none
-    check: 0 0 3000 goes to 3000 0 0, which catches 1-drop-normalization
-
-    """
-  with_tool(() => {
-    options = "--box 0,0,0,1000,2000,3000 --tolerance 1e-5"
-    expect run_command("run fix {options} -- told 1-transpose=rejects")
-      == CommandResult { exit_code: 1, stdout: expected }
-  })
-}
-
-test "a test with the printed checks passes, and kills all but the tolerated mutants" (
-  sample: Sample,
-  region: Region,
-  slack: Slack,
-) with scenarios {
-  with_tool(() => expect_checks_to_work(sample.source(), region.text(), "{slack.tolerance}"))
-}
-
-test "the printed checks work on a tie, on the whole Earth, and on a mutant that overflows"
-    with scenarios {
-  (source, box, tolerance) = each(
-    ("a = translate 0.1 0 0\nb = scale 2 2 2\nc = compose a b", "0,0,0,1,1,1", "0.1"),
-    ("a = translate 0.1 0 0\nb = scale 4 4 4\nc = compose a b", "1,1,1,9,9,9", "0.3"),
-    ("q = quat 0.1 0.7 0.1 0.7000001 normalize", "0,0,0,6378137,6378137,6378137", "0.001"),
-    ("q = quat 0 0 1e200 1e200 normalize", "0,0,0,0,0,1", "0.5"),
-  )
-  with_tool(() => expect_checks_to_work(source, box, tolerance, each(none, 0, 2, 15)))
-}
-
-test "the printed checks work however coarsely they're rounded" (
-  sample: Sample,
-  region: Region,
-  slack: Slack,
-) with scenarios {
-  with_tool(() => {
-    for places in 0..=3 {
-      expect_checks_to_work(sample.source(), region.text(), "{slack.tolerance}", places)
-    }
-  })
-}
-
-test "each rounded check has the fewest places with which the plain model says that it works" (
-  sample: Sample,
-  region: Region,
-  slack: Slack,
-  is_killed: [Bool; 5],
-) with scenarios {
-  original = parser.parse(sample.source())
-  var told = "told", to_pass: List<Pipeline> = [original], mutated_by = Map<Text, Pipeline>()
-  for index, id in mutation.ids(original) {
-    mutated = mutation.apply(original, id)
-    mutated_by[id.label()] = mutated
-    if is_killed[index % 5] { told.add(" {id.label()}=rejects") }
-    is_tolerated = not is_killed[index % 5]
-      and region.corners()
-        .all(corner => model.distance_at(corner, original, mutated) <= slack.tolerance)
-    if is_tolerated or model.moves_alike(original, mutated) { to_pass.push(mutated) }
-  }
-
-  with_tool(() => {
-    scenarios.write_file("sample", sample.source())
-    command = "run sample --box {region.text()} --tolerance {slack.tolerance}"
-    full = checks_in(run_command("{command} -- {told}").stdout)
-    for places in 0..=1 {
-      rounded = checks_in(run_command("{command} --decimals {places} -- {told}").stdout)
-      expect rounded.size == full.size
-      for index, check in full {
-        targets = List.filled_by(16 - places, more => {
-          point_in(check.target).map(number => rounding.to_places(number, places + more))
-        })
-
-        to_fail = check.named.map(label => mutated_by.get(label) else panic("it names a mutant"))
-        expect point_in(rounded[index].target) == model.first_that_works(
-          point_in(check.corner),
-          targets,
-          slack.tolerance,
-          to_pass,
-          to_fail,
-        )
-      }
-    }
-  })
-}
-
-test "run --decimals rounds where a check goes, and not the table" with scenarios {
-  expected = """
-    MUTANT                VERDICT     DIFFERENCE  SHIFT  CHANGED STEP
-    2-transpose           survived    2.82        2.83   pitch = quat -1 0 0 4 normalize
-    2-negate-quaternion   equivalent  none        none   pitch = quat -1 0 0 -4 normalize
-    2-drop-normalization  killed      22.6        23.4   pitch = quat 1 0 0 4
-    3-swap-order          equivalent  none        none   yaw = euler zxy 0 0 30
-    3-transpose           survived    2.65        2.81   yaw = euler zxy 0 0 -30
-    3-negate-angle-1      survived    2.65        2.81   yaw = euler yxz -30 0 0
-    3-negate-angle-2      equivalent  none        none   yaw = euler yxz 30 0 0
-    3-negate-angle-3      equivalent  none        none   yaw = euler yxz 30 0 0
-    5-swap-order          survived    0.235       0.387  aim = compose yaw pitch
-    6-swap-order          killed      1           1.47   barrel = compose aim size
-    7-swap-order          killed      7.29        12.5   world = compose mount barrel
-
-    11 mutants: 3 killed, 4 survived, 4 equivalent, 0 timed out
-    score: 3/7 (42.8%)
-    tolerated: 5-swap-order
-    check: -0.5 -0.25 1 goes to 0.83 0.37 7.44, which catches 2-transpose, 3-transpose, 3-negate-angle-1
-
-    """
-  options = "--box -0.5,-0.25,0,0.5,0.25,1 --tolerance 0.5 --decimals 2"
-  behaviors = "2-drop-normalization=rejects 6-swap-order=rejects 7-swap-order=rejects"
-  with_tool(() => {
-    expect run_command("run turret {options} -- told {behaviors}")
-      == CommandResult { exit_code: 1, stdout: expected }
-  })
-}
-
-test "--decimals changes nothing if no check is needed" with scenarios {
-  expected = """
-    MUTANT            VERDICT     DIFFERENCE  SHIFT  CHANGED STEP
-    1-swap-order      equivalent  none        none   r = euler xyz 0 0 30
-    1-transpose       survived    1           0      r = euler xyz 0 0 -30
-    1-negate-angle-1  survived    1           0      r = euler zyx -30 0 0
-    1-negate-angle-2  equivalent  none        none   r = euler zyx 30 0 0
-    1-negate-angle-3  equivalent  none        none   r = euler zyx 30 0 0
-
-    5 mutants: 0 killed, 2 survived, 3 equivalent, 0 timed out
-    score: 0/2 (0.0%)
-    tolerated: 1-transpose, 1-negate-angle-1
-
-    """
-  with_tool(() => {
-    scenarios.write_file("yaw", "r = euler zyx 30 0 0")
-    expect run_command("run yaw --box 0,0,0,0,0,1 --tolerance 0.001 --decimals 15 -- pass")
-      == CommandResult { stdout: expected }
-  })
-}
-
-// With under 5 places, the check would be 6e-6 from the original, and 1.4e-5 from the mutant.
-test "a rounded check passes on an equivalent mutant, whatever the test did on that"
-    with scenarios {
-  source = far_mirror.replace("6378137", "6378137.00001")
-  options = "--box 0,0,0,1,1,1 --tolerance 1e-5 --decimals 0"
-  command = each(
-    "list far {options}",
-    "run far {options} -- pass",
-    "run far {options} -- told 3-swap-order=rejects",
-    "run far {options} -t 2s -- told 3-swap-order=hangs",
-  )
-  with_tool(() => {
-    scenarios.write_file("far", source)
-    expect run_command(command).stdout.lines().last()
-      == "check: 0 0 0 goes to 6378137.00001 0 0, which catches 5-swap-order"
-  })
-}
-
-test "a rounded check needn't pass on a small change that was killed or timed out" with scenarios {
-  (behavior, target) = each(("passes", "0.4 0 5"), ("rejects", "0 0 5"), ("hangs", "0 0 5"))
-  options = "-t 2s --box 0,0,0,0,0,0 --tolerance 0.5 --decimals 0"
-  with_tool(() => {
-    scenarios.write_file("slide", samples.slide)
-    expect run_command("run slide {options} -- told 3-swap-order={behavior}").stdout
-      .contains("check: 0 0 0 goes to {target}, ")
   })
 }
