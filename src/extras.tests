@@ -1,5 +1,5 @@
 // Tests --box, --tolerance and --decimals together: which are refused, and what they leave alone.
-import server/scenarios { CommandResult, run_command, write_file }
+import server/scenarios { run_command, write_file }
 import ./fake_test { Behavior, Watch, Watcher }
 import ./harness { refusal, with_tool }
 import ./model

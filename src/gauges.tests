@@ -1,4 +1,4 @@
-import server/scenarios { CommandResult, run_command, write_file }
+import server/scenarios { CommandResult, run_command }
 import ./fake_test { Watch, Watcher }
 import ./harness { with_tool }
 import ./model

@@ -1,13 +1,12 @@
-// Tests the run command on a simulated machine, where `fake_test` plays the user's test command.
+// Tests what the run command gives to the user's test, and the verdicts that it draws from that.
 import exec
-import tasks
-import server/scenarios { CommandResult, run_command, start_command }
-import ./fake_test { Behavior, Watch, Watcher, numbers_in }
-import ./harness { no_report, refusal, with_tool }
+import server/scenarios { CommandResult, run_command }
+import ./fake_test { Behavior, Watch, Watcher }
+import ./harness { no_report, with_tool }
 import ./model
 import ./mutation
 import ./parser
-import ./samples { FewJobs, Region, Sample, Slack, far_mirror }
+import ./samples { FewJobs, Sample }
 
 with Watcher = Watch {}
 
