@@ -29,6 +29,21 @@ test "a pipeline that can't be read is refused" with scenarios {
   })
 }
 
+test "a pipeline with a step that nothing uses is refused" with scenarios {
+  source = """
+    # The move was forgotten.
+    size = scale 2 2 2
+    move = translate 1 0 0
+    turn = quat 0 0 1 1 normalize
+    all = compose size turn
+    """
+  with_tool(() => {
+    write_file("loose", source)
+    expect run_command("list loose")
+      == refusal("loose: line 3: 'move' isn't the last step, and no compose uses it")
+  })
+}
+
 test "a comment ends at a lone CR" with scenarios {
   expected = """
     MUTANT               DIFFERENCE  CHANGED STEP
@@ -67,6 +82,29 @@ test "show prints the mutant that has an id" with scenarios {
       == CommandResult { stdout: original.replace("compose pitch yaw", "compose yaw pitch") }
     expect run_command("show turret 1-transpose")
       == refusal("the pipeline has no mutant '1-transpose'")
+  })
+}
+
+test "show prints a mutant without comments, and with its numbers written plainly" with scenarios {
+  source = """
+    # A wrist.
+    size = scale 1.0 2 +3
+
+    turn = euler zyx 90 0 45  # yaw and roll
+    all  = compose size turn
+    """
+  expected = "size = scale 1 2 3\nturn = euler xyz -45 0 -90\nall = compose size turn\n"
+  with_tool(() => {
+    write_file("wrist", source)
+    expect run_command("show wrist 2-transpose") == CommandResult { stdout: expected }
+  })
+}
+
+test "show refuses to drop a normalization that isn't there" with scenarios {
+  with_tool(() => {
+    write_file("unit", "q = quat 0 0 0.6 0.8\n")
+    expect run_command("show unit 1-drop-normalization")
+      == refusal("the pipeline has no mutant '1-drop-normalization'")
   })
 }
 

@@ -267,3 +267,39 @@ test "each rounded check has the fewest places with which the plain model says t
     }
   })
 }
+
+test "a rounded check catches a mutant that overflows" with scenarios {
+  expected = """
+    MUTANT                DIFFERENCE  SHIFT     CHANGED STEP
+    1-transpose           2           2         q = quat 0 0 -1e+200 1e+200 normalize
+    1-negate-quaternion   none        none      q = quat 0 0 -1e+200 -1e+200 normalize
+    1-drop-normalization  overflow    overflow  q = quat 0 0 1e+200 1e+200
+
+    3 mutants, 1 equivalent
+    tolerated: 1-transpose
+    check: 1 0 0 goes to 0 1 0, which catches 1-drop-normalization
+
+    """
+  with_tool(() => {
+    write_file("long", "q = quat 0 0 1e200 1e200 normalize\n")
+    expect run_command("list long --box 1,0,0,1,0,0 --tolerance 3 --decimals 3")
+      == CommandResult { stdout: expected }
+  })
+}
+
+test "list prints a check in full if 15 places are too few" with scenarios {
+  expected = """
+    MUTANT        DIFFERENCE  SHIFT  CHANGED STEP
+    3-swap-order  3e-20       3e-20  c = compose b a
+
+    1 mutant, 0 equivalent
+    tolerated: none
+    check: 0 0 0 goes to 6e-20 0 0, which catches 3-swap-order
+
+    """
+  with_tool(() => {
+    write_file("tiny", doubled_move("3e-20"))
+    expect run_command("list tiny --box 0,0,0,0,0,0 --tolerance 1e-21 --decimals 15")
+      == CommandResult { stdout: expected }
+  })
+}

@@ -57,6 +57,40 @@ expect_exit 0 "$PROGRAM" run turn.pipeline -- cmp turn.pipeline {}
 expect_text out 'score: 2/2 (100.0%)'
 expect_text out 'equivalent mutants: 1-negate-quaternion'
 
+# A test that compares the text fails on equivalent mutants too, which get a warning.
+echo 'q = quat 0 0 2 0 normalize' > half.pipeline
+expect_exit 0 "$PROGRAM" run half.pipeline -- cmp half.pipeline {}
+diff - out << 'END'
+MUTANT                VERDICT     DIFFERENCE  CHANGED STEP
+1-transpose           equivalent  none        q = quat 0 0 -2 0 normalize
+1-negate-quaternion   equivalent  none        q = quat 0 0 -2 0 normalize
+1-drop-normalization  killed      6           q = quat 0 0 2 0
+
+warning: the test may be flaky or too strict, since it didn't pass on these equivalent mutants: 1-transpose, 1-negate-quaternion
+3 mutants: 1 killed, 0 survived, 2 equivalent, 0 timed out
+score: 1/1 (100.0%)
+END
+
+# The pipeline may follow --, and the test gets every later word, even another --.
+printf 'a = translate 1 2 3\nb = translate 10 0 -3\nc = compose a b\n' > moves.pipeline
+cat > words.sh << 'END'
+[ "$*" = "$MUTANT_FILE -j 8 -h -- x" ] && [ "$MUTANT_MATRIX" = "1 0 0 11 0 1 0 2 0 0 1 0 0 0 0 1" ]
+END
+expect_exit 0 "$PROGRAM" run --jobs 1 -- moves.pipeline sh words.sh {} -j 8 -h -- x
+diff - out << 'END'
+MUTANT        VERDICT     DIFFERENCE  CHANGED STEP
+3-swap-order  equivalent  none        c = compose b a
+
+1 mutant: 0 killed, 0 survived, 1 equivalent, 0 timed out
+score: none, since no mutant changes the transform
+END
+
+# If the test fails on the original, its output is shown in place of a report.
+echo 'a = euler zyx 10 20 30' > tilt.pipeline
+expect_exit 3 "$PROGRAM" run tilt.pipeline -- sh -c 'echo no-such-module; exit 7'
+expect_text err no-such-module
+[ ! -s out ]
+
 expect_exit 3 "$PROGRAM" run turn.pipeline -- ./no-such-test
 expect_text err "can't run './no-such-test': no such file or folder"
 
