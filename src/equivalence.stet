@@ -1,33 +1,36 @@
-// Decides whether two pipelines have the same transform, apart from rounding.
+// Decides whether two pipelines have the same transform, apart from float errors.
 //
-// No fixed tolerance would do. Rounding errors can be large in a small result, where a long
-// translation cancels out, and a real change can be tiny, in a model that's scaled down. So each
-// pipeline is also evaluated several times with a small error put into every step, and how far an
-// entry of the matrix then moves is the tolerance for that entry.
+// No fixed margin would do. Float errors can be large in a small result, where a long translation
+// cancels out, and a real change can be tiny, in a model that's scaled down. So each pipeline is
+// also evaluated several times with an error in the 12th digit of every step, and how far an entry
+// of the matrix then moves is the estimate of that entry's error.
 import random
 import vectors { vec3 }
 import ./pipeline { Action, Pipeline, Vector }
 import ./transform { Matrix, Transform }
 
-// This is about a thousand times a step's real rounding error. With that margin, the chance that
-// every trial moves an entry less than rounding did is negligible.
+// This is about a thousand times a step's real float error. With that margin, the chance that
+// every trial moves an entry less than its real error did is negligible.
 const step_error = 1e-12
 const trial_count = 8
 
+// An error in the 12th digit is this many times one in the 14th, which is nearer to a real one.
+const fourteenth_digit_ratio = 100.0
+
 type Shrinkage = F64 where 0.0 <= it <= 1.0
 
-// `tolerances` is in the order of `transform.entries`. `unit` stands in for the size of a matrix
-// whose entries cancel out or are flattened.
+// `errors` has how far errors in the 12th digit move each of `transform.entries`. `unit` stands in
+// for the size of a matrix whose entries cancel out or are flattened.
 pub type Estimate {
   pub readonly value: Transform,
-  pub readonly tolerances: [F64; 12],
+  pub readonly errors: [F64; 12],
   pub readonly unit: Shrinkage,
 }
-  claim every index in 0..12 { suits(@tolerances[index], transform.entries(@value)[index]) }
+  claim every index in 0..12 { suits(@errors[index], transform.entries(@value)[index]) }
 
-// No tolerance is negative, and an entry that overflowed has no finite one.
-spec fn suits(tolerance: F64, entry: F64) -> Bool {
-  if tolerance.is_finite() { tolerance >= 0.0 and entry.is_finite() }
+// No error is negative, and an entry that overflowed has no finite one.
+spec fn suits(error: F64, entry: F64) -> Bool {
+  if error.is_finite() { error >= 0.0 and entry.is_finite() }
 }
 
 // The reasons that nothing can be compared with a transform.
@@ -40,22 +43,22 @@ pub fn estimate(pipeline: Pipeline) -> Estimate {
   claim identical(result.value, transform.of_pipeline(pipeline))
 
   value = transform.evaluate(pipeline)
-  var tolerances = [0.0; 12]
+  var errors = [0.0; 12]
   var rng = random.new(0)  // The seed is fixed, so that every run gives the same verdicts.
   for done in 0..trial_count {
-    invariant every at in 0..12 { tolerances[at].is_nan() or tolerances[at] >= 0.0 }
-    invariant done == 0 or every at in 0..12 { suits(tolerances[at], transform.entries(value)[at]) }
+    invariant every at in 0..12 { errors[at].is_nan() or errors[at] >= 0.0 }
+    invariant done == 0 or every at in 0..12 { suits(errors[at], transform.entries(value)[at]) }
 
     trial = transform.evaluate_with(pipeline, (action, exact) => perturb(action, exact, edit rng))
     for index, gap in gaps(value, trial) {
-      invariant every at in 0..12 { tolerances[at].is_nan() or tolerances[at] >= 0.0 }
-      invariant every at in 0..index { suits(tolerances[at], transform.entries(value)[at]) }
+      invariant every at in 0..12 { errors[at].is_nan() or errors[at] >= 0.0 }
+      invariant every at in 0..index { suits(errors[at], transform.entries(value)[at]) }
 
-      tolerances[index] = max(tolerances[index], gap)
+      errors[index] = max(errors[index], gap)
     }
   }
 
-  Estimate { value, tolerances, unit: unit_of(pipeline) }
+  Estimate { value, errors, unit: unit_of(pipeline) }
 }
 
 // Returns what's left of a length of 1 after each scale that shrinks every axis.
@@ -72,18 +75,21 @@ fn unit_of(pipeline: Pipeline) -> Shrinkage {
   max(units[units.size - 1], F64.smallest_normal())
 }
 
+// Returns how far errors in the 14th digit of each step move an entry of the matrix.
+pub fn Estimate.fine_error(self, index: Int) -> F64 { @errors[index] / fourteenth_digit_ratio }
+
 pub fn Estimate.flaw(self) -> Flaw? {
   claim (result is none) == every index in 0..12 {
-    @tolerances[index].is_finite() and not @tolerances[index] > @most_accepted(index)
+    @errors[index].is_finite() and not @errors[index] > @most_accepted(index)
   }
 
-  if not @tolerances.all(tolerance => tolerance.is_finite()) { return :overflows }
+  if not @errors.all(error => error.is_finite()) { return :overflows }
 
-  for index, tolerance in @tolerances {
-    // The translation may well be 0 after a long move there and back, so it's given some of
-    // `step_error`'s margin. Its real rounding errors are then still well under the limit.
-    slack = if is_translation(index) { 100.0 } else { 1.0 }
-    if tolerance > @tolerance_limit(index) * slack { return :unstable }
+  for index, error in @errors {
+    // The translation may well be 0 after a long move there and back, so only errors in the 14th
+    // digit count there. Its real errors are then still well under the limit.
+    slack = if is_translation(index) { fourteenth_digit_ratio } else { 1.0 }
+    if error > @error_limit(index) * slack { return :unstable }
   }
 
   none
@@ -105,8 +111,8 @@ spec fn thousandth_for(value: Transform, index: Int, unit: F64) -> F64 {
   0.001 * max(max(largest_entry(value.linear), moved), unit)
 }
 
-// Returns the most that one pipeline's rounding may explain of a gap in an entry.
-fn Estimate.tolerance_limit(self, index: Int) -> F64 {
+// Returns the most that one pipeline's errors may explain of a gap in an entry.
+fn Estimate.error_limit(self, index: Int) -> F64 {
   require 0 <= index < 12
   claim identical(result, thousandth_for(@value, index, @unit))
   claim if every at in 0..12 { transform.entries(@value)[at].is_finite() } {
@@ -151,14 +157,14 @@ pub fn are_equivalent(original: Estimate, mutant: Estimate) -> Bool {
   for index, gap in gaps(original.value, mutant.value) {
     invariant every at in 0..index { is_near_at(original.value, mutant.value, at) }
 
-    limit = original.tolerance_limit(index)
+    limit = original.error_limit(index)
     prove limit >= 0.0
     prove if have_same_matrix(original.value, mutant.value) { gap == 0.0 }
-    (first, second) = (original.rounding(index, limit), mutant.rounding(index, limit))
+    (first, second) = (original.explained(index, limit), mutant.explained(index, limit))
     spec thousandth = thousandth_for(original.value, index, 1.0)
     proof sum_is_bounded(first, second, thousandth)
-    tolerance = first + second
-    if not (gap <= tolerance and gap.is_finite()) { return false }
+    allowed = first + second
+    if not (gap <= allowed and gap.is_finite()) { return false }
     prove gap <= thousandth + thousandth
     prove is_near_at(original.value, mutant.value, index)
   }
@@ -174,18 +180,18 @@ proof fn sum_is_bounded(a: F64, b: F64, limit: F64) {
   prove if a <= limit { a + b <= limit + b }
 }
 
-// Returns how much of a gap in one entry can be put down to this pipeline's rounding.
-fn Estimate.rounding(self, index: Int, limit: F64) -> F64 {
+// Returns how much of a gap in one entry can be put down to this pipeline's errors.
+fn Estimate.explained(self, index: Int, limit: F64) -> F64 {
   require 0 <= index < 12
   claim if limit >= 0.0 { 0.0 <= result <= limit }
 
-  tolerance = @tolerances[index]
+  error = @errors[index]
 
-  // A trial that overflowed says nothing about rounding.
-  if not tolerance.is_finite() { return 0.0 }
+  // A trial that overflowed says nothing about float errors.
+  if not error.is_finite() { return 0.0 }
 
-  // With no limit, an entry that's lost in rounding would match any other.
-  min(tolerance, limit)
+  // With no limit, an entry that's lost in float errors would match any other.
+  min(error, limit)
 }
 
 // Returns the largest change in any entry of the matrix. It isn't finite if one overflowed.
@@ -234,7 +240,7 @@ fn rotation_floors(rotation: Matrix, at_least: F64) -> Matrix {
 fn reading_floor(action: Action) -> F64 {
   :euler(euler) = action else return 0.0
   [a, b, c] = euler.degrees
-  vec3(a, b, c).max_abs_component().to_radians() / 100.0
+  vec3(a, b, c).max_abs_component().to_radians() / fourteenth_digit_ratio
 }
 
 fn perturb_vector(exact: Vector, floors: Vector, edit rng: random.Rng) -> Vector {
@@ -249,7 +255,7 @@ fn perturb_entry(exact: F64, floor: F64, edit rng: random.Rng) -> F64 {
   exact + error_scale(exact, floor) * step_error * (2.0 * rng.float() - 1.0)
 }
 
-// Below the smallest normal float, rounding errors stop shrinking with the number.
+// Below the smallest normal float, errors stop shrinking with the number.
 fn error_scale(entry: F64, floor: F64) -> F64 {
   if entry == 0.0 { floor } else { max(max(entry.abs(), floor), F64.smallest_normal()) }
 }

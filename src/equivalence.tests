@@ -1,5 +1,5 @@
-// These tests hold the tolerance in place. Their figures come from NOTES.md, and not from the
-// module's constants.
+// These tests hold the estimate of errors in place. Their figures come from README.md and NOTES.md,
+// and not from the module's constants.
 import extra/space
 import ./parser
 import ./pipeline { Step }
@@ -33,7 +33,7 @@ test "a change in any one entry is seen" {
   index = each(0..12)
   expect not are_equivalent(uncertain(1.0, 0, 0.0), Estimate {
     value: with_entry_moved(Transform.identity(), index, 1e-15),
-    tolerances: [0.0; 12],
+    errors: [0.0; 12],
     unit: 1.0,
   })
 }
@@ -51,12 +51,12 @@ fn with_entry_moved(value: Transform, index: Int, by: F64) -> Transform {
 }
 
 // Each step gets other random errors. With too few trials, some would get only small ones.
-test "a step's tolerance is near an error in its 12th digit, wherever the step is" {
+test "a step's estimate is near an error in its 12th digit, wherever the step is" {
   var steps = List<Step>()
   for _ in 0..150 {
     steps.push(Step { name: "move", action: :translate(vec3(1.0, 1.0, 1.0)) })
-    tolerances = estimate(Pipeline { steps }).tolerances
-    for index in [0, 3, 5, 7, 10, 11] { expect 0.2e-12 <= tolerances[index] <= 1.001e-12 }
+    errors = estimate(Pipeline { steps }).errors
+    for index in [0, 3, 5, 7, 10, 11] { expect 0.2e-12 <= errors[index] <= 1.001e-12 }
   }
 }
 
@@ -104,12 +104,12 @@ test "an entry where a long quaternion's products cancel has the error of those 
   found = estimate_of("q = quat 1e4 1e4 1e4 1e4")  // Each product is 2e8, and their sum is 4e8.
   for index in [1, 6, 8] {
     expect transform.entries(found.value)[index] == 0.0
-    expect 0.8e-4 <= found.tolerances[index] <= 4.001e-4
+    expect 0.8e-4 <= found.errors[index] <= 4.001e-4
   }
 }
 
-test "rounding that only one of the two pipelines has isn't a difference" {
-  // One order has exact zeros, with no tolerance, where the other has what's left of the turns.
+test "a float error that only one of the two pipelines has isn't a difference" {
+  // One order has exact zeros, with no error, where the other has what's left of the turns.
   last = each("translate 0 0 5", "scale 0 0 5")
   steps = """
     there = quat 1 2 3 4 normalize
@@ -123,21 +123,19 @@ test "rounding that only one of the two pipelines has isn't a difference" {
 }
 
 // Returns a uniform scale that's exact, apart from one entry.
-fn uncertain(size: F64, index: Int, tolerance: F64) -> Estimate {
-  require size.is_finite(), not tolerance < 0.0, 0 <= index < 12
+fn uncertain(size: F64, index: Int, error: F64) -> Estimate {
+  require size.is_finite(), not error < 0.0, 0 <= index < 12
 
-  var tolerances = [0.0; 12]
-  tolerances[index] = tolerance
+  var errors = [0.0; 12]
+  errors[index] = error
   linear = Matrix.from_scale(vec3(size, size, size))
-  Estimate { value: Transform { linear, at: Vector.zero() }, tolerances, unit: 1.0 }
+  Estimate { value: Transform { linear, at: Vector.zero() }, errors, unit: 1.0 }
 }
 
-fn flaw_of(size: F64, index: Int, tolerance: F64) -> Flaw? {
-  uncertain(size, index, tolerance).flaw()
-}
+fn flaw_of(size: F64, index: Int, error: F64) -> Flaw? { uncertain(size, index, error).flaw() }
 
 // The limit is 0.001, or 0.1% of the largest entry if that's more. Entry 3 is in the translation,
-// where errors in the 14th digit are what count, so its tolerance may be 100 times that.
+// where errors in the 14th digit are what count, so its error in the 12th may be 100 times that.
 test flaw_of {
   1.0, 0, 0.00099        => none
   1.0, 0, 0.00101        => :unstable
@@ -177,11 +175,11 @@ test "each squaring doubles the errors, until the pipeline is refused" {
   expect estimate_of(source).flaw() == expected
 }
 
-// Says whether a mutant's own tolerance for one entry covers a gap there.
-fn covers(index: Int, tolerance: F64, gap: F64) -> Bool {
-  require gap.is_finite() or not tolerance.is_finite()
+// Says whether a mutant's own error in one entry covers a gap there.
+fn covers(index: Int, error: F64, gap: F64) -> Bool {
+  require gap.is_finite() or not error.is_finite()
 
-  mutant = uncertain(1.0, index, tolerance)
+  mutant = uncertain(1.0, index, error)
   moved = Estimate { ..mutant, value: with_entry_moved(mutant.value, index, gap) }
   are_equivalent(uncertain(1.0, 0, 0.0), moved)
 }

@@ -117,17 +117,17 @@ fn Gauge.shift_at(self, point: Vector, mutated: Transform) -> F64 {
   change = Transform { linear: mutated.linear - original.linear, at: mutated.at - original.at }
   shift = length_of(change.transform_point(point))
   if not shift.is_finite() { return distance }  // The change overflowed, though the points didn't.
-  if @is_only_rounding(change, point) { 0.0 } else { shift }
+  if @is_only_float_error(change, point) { 0.0 } else { shift }
 }
 
-// Says whether rounding could explain all that a change in the matrix does to a point.
-fn Gauge.is_only_rounding(self, change: Transform, point: Vector) -> Bool {
+// Says whether float errors could explain all that a change in the matrix does to a point.
+fn Gauge.is_only_float_error(self, change: Transform, point: Vector) -> Bool {
   gaps = transform.entries(change)
   for row in 0..12 by 4 {
     var moved = 0.0, explained = 0.0
     for column, factor in [point.x, point.y, point.z, 1.0] {
       // An entry that hasn't changed adds no error, however large it is.
-      (gap, error) = (gaps[row + column], @rounding_in(row + column))
+      (gap, error) = (gaps[row + column], @original.fine_error(row + column))
       if gap.abs() <= error { continue }
       moved += gap * factor
       explained += error * factor.abs()
@@ -139,21 +139,18 @@ fn Gauge.is_only_rounding(self, change: Transform, point: Vector) -> Bool {
   true
 }
 
-// Returns how far rounding could move a corner, if the errors in the matrix all added up.
+// Returns how far float errors could move a corner, if those in the matrix all added up.
 fn Gauge.finest_tolerance(self) -> F64 {
   reach = @corners[0].abs().max(@corners[7].abs())
   var errors = [0.0; 3]
   for row in 0..3 {
     for column, factor in [reach.x, reach.y, reach.z, 1.0] {
-      errors[row] += @rounding_in(4 * row + column) * factor
+      errors[row] += @original.fine_error(4 * row + column) * factor
     }
   }
 
   length_of(vec3(errors[0], errors[1], errors[2]))
 }
-
-// Returns how far errors in the 14th digit of each step move an entry of the original's matrix.
-fn Gauge.rounding_in(self, index: Int) -> F64 { @original.tolerances[index] / 100.0 }
 
 // Says whether a mutant puts a point past the tolerance, or overflows on it. With no tolerance,
 // every point catches every mutant.
@@ -190,7 +187,8 @@ pub fn Gauge.check_equivalents(self, mutants: [Mutant]) {
   }
 }
 
-// Unlike `shift`, this is what a test would find, rounding and all. It's infinite on an overflow.
+// Unlike `shift`, this is what a test would find, float errors and all. It's infinite on an
+// overflow.
 fn Gauge.farthest_distance(self, mutant: Mutant) -> F64 {
   var farthest = 0.0
   for corner in @corners {
@@ -205,21 +203,23 @@ pub spec fn Gauge.is_met_by(self, matrix: Transform, point: Vector, target: Vect
   @tolerance is some(most) and length_of(matrix.transform_point(point) - target) <= most
 }
 
-// Says whether a matrix passes a check that a point goes to `target`, however the test rounds.
+// Says whether a matrix passes a check that a point goes to `target`, whatever the test's float
+// errors.
 pub fn Gauge.surely_passes(self, point: Vector, target: Vector, matrix: Transform) -> Bool {
   claim if result { @is_met_by(matrix, point, target) }
 
   @is_clearly_within(miss(matrix, point, target)) == true
 }
 
-// Says whether a matrix fails such a check, or overflows on it, however the test rounds.
+// Says whether a matrix fails such a check, or overflows on it, whatever the test's float errors.
 pub fn Gauge.surely_fails(self, point: Vector, target: Vector, matrix: Transform) -> Bool {
   claim if result { not @is_met_by(matrix, point, target) }
 
   @is_clearly_within(miss(matrix, point, target)) == false
 }
 
-// Returns none if there's no tolerance, or the distance is so near it that rounding could decide.
+// Returns none if there's no tolerance, or the distance is so near it that float errors could
+// decide.
 fn Gauge.is_clearly_within(self, distance: F64) -> Bool? {
   most = try @tolerance
   if (distance - most).abs() < @finest_tolerance() { none } else { distance <= most }

@@ -222,7 +222,7 @@ test "a millimetre is accepted on the whole Earth, even after a long chain of st
   expect accepts(source, earth, "0.001")
 }
 
-// The model works in another way than the matrices do, so it rounds differently.
+// The model works in another way than the matrices do, so its float errors are different.
 test "even at the finest tolerance, the plain model passes a check at any corner" (
   sample: Sample,
   region: Region,

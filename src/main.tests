@@ -117,7 +117,7 @@ test "show takes the id `original`" with scenarios {
   })
 }
 
-test "a pipeline that's lost in rounding errors is refused" with scenarios {
+test "a pipeline that's lost in float errors is refused" with scenarios {
   var source = "turn0 = euler zyx 10 20 30\n"
   for index in 0..40 {
     source.add("turn{index + 1} = compose turn{index} turn{index}\n")

@@ -15,8 +15,7 @@ pub fn moved(pipeline: Pipeline, point: Vector) -> Vector {
   moved_by_step(pipeline, pipeline.steps.size - 1, point)
 }
 
-// This only suits samples, whose numbers are so simple that a real change dwarfs any rounding
-// error.
+// This only suits samples, whose numbers are so simple that a real change dwarfs any float error.
 pub fn moves_alike(a: Pipeline, b: Pipeline) -> Bool {
   corners.all(corner => (moved(a, corner) - moved(b, corner)).length() < 1e-7)
 }

@@ -25,7 +25,7 @@ pub fn Mutant.change_text(self, amount: F64) -> Text {
   printf.format_double(amount, 'g', 3)
 }
 
-// Orders mutants by their differences as they're printed, so that rounding doesn't break a tie.
+// Orders mutants by their differences as they're printed, so that a float error can't break a tie.
 pub fn Mutant.difference_rank(self) -> F64 {
   if @is_equivalent { return 0.0 }
   if not @difference.is_finite() { return F64.infinity() }

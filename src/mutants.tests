@@ -72,7 +72,7 @@ test "a mutant with the original's matrix is equivalent, even if a trial of it o
   expect equivalents(source).has("1-drop-normalization")
 }
 
-test "a mutant that's lost in rounding errors isn't hidden by them" {
+test "a mutant that's lost in float errors isn't hidden by them" {
   // Two eighths of a turn leave nothing along x. With one negated they cancel, and the squarings
   // then blow up the error in a 1.
   var source = "e = euler zxz 45 0 45\nflat = scale 1 0 0\nall0 = compose e flat\n"
@@ -104,7 +104,7 @@ test "a huge translation or a tiny scale doesn't hide a wrong rotation" {
   expect equivalents("e = euler zyx 10 20 30\nb = {other}\nc = compose e b") == []
 }
 
-test "rounding in a long move that cancels out isn't a difference" {
+test "a float error in a long move that cancels out isn't a difference" {
   source = """
     a = quat 1 2 3 4 normalize
     b = quat 1 2 3 7 normalize
@@ -182,8 +182,8 @@ type Squarings = Int where 0 <= it <= 44
 type Digits = Int where 0 <= it <= 16
 type Halvings = Int where 1 <= it <= 100
 
-// Halving is exact, so it adds no rounding of its own.
-test "scaling a pipeline down changes no verdict, however large its rounding errors are" (
+// Halving is exact, so it adds no float error of its own.
+test "scaling a pipeline down changes no verdict, however large its float errors are" (
   sample: Sample,
   squarings: Squarings,
   digits: Digits,
@@ -259,7 +259,7 @@ test "a mutant that underflows is still a change, if it looks like one" {
   expect not commute("scale 1e-200 1 1", "translate 1e-200 0 0")
 }
 
-test "a move that cancels out is lost in rounding beside a tiny model" {
+test "a move that cancels out is lost in float errors beside a tiny model" {
   source = """
     size = scale 1e-13 1e-13 0
     move = translate 2 0 0

@@ -48,7 +48,7 @@ test "a check gets more places if it would let a survivor through" {
   expect targets_of(doubled_move("0.6"), "0,0,0,0,0,0", "0.5", 0) == "1.2 0 0"
 }
 
-test "a check gets more places if a test's own rounding could decide it" {
+test "a check gets more places if a test's own float errors could decide it" {
   expect targets_of(doubled_move("1.25"), "0,0,0,0,0,0", "0.5", 0) == "2.5 0 0"
   expect targets_of(doubled_move("0.6"), "0,0,0,0,0,0", "0.399999999999999", 0) == "1.2 0 0"
 }
@@ -74,7 +74,7 @@ test "a check gets more places even if another catches what it would let through
   expect targets_of(moved_and_turned("1.4 2 -1"), "0,0,-2,1,3,2", "7", 0) == "-5 -1 1, -2 3 2.4"
 }
 
-test "a check gets more places if a test's own rounding could fail it on a tolerated mutant" {
+test "a check gets more places if a test's own float errors could fail it on a tolerated mutant" {
   expect targets_of(slide, "0,0,0,0,0,0", "0.81", 0) == "0 0 5"
   expect targets_of(slide, "0,0,0,0,0,0", each("0.8", "0.800000000000001"), 0) == "0.4 0 5"
 }

@@ -1,4 +1,6 @@
-// Rounds a number to some decimal places.
+// Rounds a number to some decimal places, for --decimals. That's all that rounding means in this
+// code. The digits that arithmetic loses are a float error, though messages to the user call that
+// rounding.
 import printf
 
 pub const max_places = 15

@@ -106,7 +106,7 @@ fn Region.along(self, axis: Int, fractions: [F64]) -> List<F64> {
   fractions.map(fraction => @low(axis) + fraction * (@high(axis) - @low(axis)))
 }
 
-// No sample moves a point by any of these, so rounding decides nothing.
+// No sample moves a point by any of these, so float errors decide nothing.
 pub table Slack | tolerance: F64 {
   fine          | 0.00137
   medium        | 1.23457

@@ -8,7 +8,7 @@ fn smallest_of(differences: [F64?]) -> Int? {
       id: Id { position: 0, operator: :transpose },
       changed_line: "q = quat",
       matrix: Transform.identity(),
-      difference: difference else 1e-3,  // An equivalent mutant may differ by rounding.
+      difference: difference else 1e-3,  // An equivalent mutant may have a float error.
       is_equivalent: difference is none,
     }
 

@@ -75,7 +75,7 @@ test "a mutant that timed out isn't tolerated, and gets no check" with scenarios
   })
 }
 
-test "a tolerance that rounding alone could exceed is refused" with scenarios {
+test "a tolerance that float errors alone could exceed is refused" with scenarios {
   with_tool(() => {
     write_file("turn", "turn = euler zyx 30 0 0")
     expect run_command("list turn --box 0,0,0,6378137,6378137,6378137 --tolerance 1e-12")

@@ -34,7 +34,7 @@ fn occurs_in_product(left: Transform, right: Transform) -> Bool {
   false
 }
 
-// Beside a product that can be held, one that can't loses no more than the sum's own rounding does.
+// Beside a product that can be held, one that can't loses no more than the sum's own float error.
 fn occurs_in_sum(terms: [(F64, F64); 4]) -> Bool {
   terms.all(((a, b)) => is_too_small(a * b)) and terms.any(((a, b)) => a != 0.0 and b != 0.0)
 }

@@ -162,7 +162,7 @@ test "however far a pipeline is shrunk, it's refused or keeps its verdicts" (
       return
     }
 
-    // The first scale shrinks the model but not its moves, whose rounding may then swamp it.
+    // The first scale shrinks the model but not its moves, whose errors may then swamp it.
     result = run_command("list shrunk")
     is_model_tiny = not shrinks[0].factors.has(:one) and shrinks[0].digits > 5
     if is_model_tiny and result.stderr.contains("lost in rounding") { return }
