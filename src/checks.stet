@@ -1,9 +1,9 @@
 // Picks the fewest corners for a test to check, so that it catches every survivor that matters.
-import ./gauges { Gauge }
 import ./mutants { Mutant }
 import ./mutation { Id }
 import ./pipeline { Vector }
 import ./rounding { Places }
+import ./tolerances { Tolerance }
 
 // `target` is where the original puts the corner, either in full or rounded.
 pub data Check { corner: Vector, target: Vector, caught: List<Id> }
@@ -36,32 +36,33 @@ proof fn overlap_has_member(a: Corners, b: Corners) {
   claim ((a & b) != 0) == any index in 0..8 { has(a, index) and has(b, index) }
 }
 
-pub fn fewest(survivors: [Mutant], gauge: Gauge) -> List<Check> {
-  claim every check in result { is_true(check, survivors, gauge) }
+pub fn fewest(survivors: [Mutant], tolerance: Tolerance) -> List<Check> {
+  claim every check in result { is_true(check, survivors, tolerance) }
 
   // No survivor that matters gets past the checks.
   claim every mutant in survivors {
-    gauge.tolerates(mutant) or any check in result { gauge.catches(check.corner, mutant) }
+    tolerance.tolerates(mutant) or any check in result { tolerance.catches(check.corner, mutant) }
   }
 
   // No check fails on a mutant that's within the tolerance.
   claim every check in result {
     every mutant: Mutant {
-      if gauge.tolerates(mutant) { not kills(check, mutant, gauge) }
+      if tolerance.tolerates(mutant) { not kills(check, mutant, tolerance) }
     }
   }
 
   claim every set: Corners {
-    if catches_all(set, survivors, gauge) { result.size <= set.count_ones() }
+    if catches_all(set, survivors, tolerance) { result.size <= set.count_ones() }
   }
 
-  catchers = survivors.map(mutant => catchers_of(mutant, gauge))
+  catchers = survivors.map(mutant => catchers_of(mutant, tolerance))
   chosen = smallest_cover(catchers)
-  prove catches_all(chosen, survivors, gauge)
-  checks = members(chosen).map(index => check_at(gauge.corners[index], survivors, gauge))
+  prove catches_all(chosen, survivors, tolerance)
+  checks =
+    members(chosen).map(index => check_at(tolerance.gauge.corners[index], survivors, tolerance))
   prove every index in 0..8 {
     if has(chosen, index) {
-      any check in checks { identical(check.corner, gauge.corners[index]) }
+      any check in checks { identical(check.corner, tolerance.gauge.corners[index]) }
     }
   }
 
@@ -69,46 +70,53 @@ pub fn fewest(survivors: [Mutant], gauge: Gauge) -> List<Check> {
 }
 
 // Says that a check is of a corner, that the original meets it, and that it names what it catches.
-spec fn is_true(check: Check, survivors: [Mutant], gauge: Gauge) -> Bool {
-  (any corner in gauge.corners { identical(corner, check.corner) })
-    and identical(check.target, gauge.original.value.transform_point(check.corner))
+spec fn is_true(check: Check, survivors: [Mutant], tolerance: Tolerance) -> Bool {
+  (any corner in tolerance.gauge.corners { identical(corner, check.corner) })
+    and identical(check.target, tolerance.gauge.original.value.transform_point(check.corner))
     and check.target.is_finite()
-    and check.caught
-      == survivors.filter(mutant => gauge.catches(check.corner, mutant)).map(mutant => mutant.id)
+    and check.caught == survivors
+      .filter(mutant => tolerance.catches(check.corner, mutant))
+      .map(mutant => mutant.id)
 }
 
-spec fn catches_all(set: Corners, survivors: [Mutant], gauge: Gauge) -> Bool {
-  every mutant in survivors { gauge.tolerates(mutant) or is_caught_by(set, mutant, gauge) }
-}
-
-spec fn is_caught_by(set: Corners, mutant: Mutant, gauge: Gauge) -> Bool {
-  any index in 0..8 {
-    has(set, index) and gauge.catches(gauge.corners[index], mutant)
+spec fn catches_all(set: Corners, survivors: [Mutant], tolerance: Tolerance) -> Bool {
+  every mutant in survivors {
+    tolerance.tolerates(mutant) or is_caught_by(set, mutant, tolerance)
   }
 }
 
-fn check_at(corner: Vector, survivors: [Mutant], gauge: Gauge) -> Check {
+spec fn is_caught_by(set: Corners, mutant: Mutant, tolerance: Tolerance) -> Bool {
+  any index in 0..8 {
+    has(set, index) and tolerance.catches(tolerance.gauge.corners[index], mutant)
+  }
+}
+
+fn check_at(corner: Vector, survivors: [Mutant], tolerance: Tolerance) -> Check {
   Check {
     corner,
-    target: gauge.original.value.transform_point(corner),
-    caught: survivors.filter(mutant => gauge.catches(corner, mutant)).map(mutant => mutant.id),
+    target: tolerance.gauge.target_of(corner),
+    caught: survivors.filter(mutant => tolerance.catches(corner, mutant)).map(mutant => mutant.id),
   }
 }
 
-fn catchers_of(mutant: Mutant, gauge: Gauge) -> Corners {
-  claim (result == 0) == gauge.tolerates(mutant)
-  claim every set: Corners { ((result & set) != 0) == is_caught_by(set, mutant, gauge) }
-
-  var catchers: Corners = 0
-  for index, corner in gauge.corners {
-    invariant every at in 0..8 {
-      has(catchers, at) == (at < index and gauge.catches(gauge.corners[at], mutant))
-    }
-
-    if gauge.catches(corner, mutant) { catchers |= only(index) }
+fn catchers_of(mutant: Mutant, tolerance: Tolerance) -> Corners {
+  claim (result == 0) == tolerance.tolerates(mutant)
+  claim every set: Corners {
+    ((result & set) != 0) == is_caught_by(set, mutant, tolerance)
   }
 
-  prove every set: Corners { ((catchers & set) != 0) == is_caught_by(set, mutant, gauge) } by {
+  var catchers: Corners = 0
+  for index, corner in tolerance.gauge.corners {
+    invariant every at in 0..8 {
+      has(catchers, at) == (at < index and tolerance.catches(tolerance.gauge.corners[at], mutant))
+    }
+
+    if tolerance.catches(corner, mutant) { catchers |= only(index) }
+  }
+
+  prove every set: Corners {
+    ((catchers & set) != 0) == is_caught_by(set, mutant, tolerance)
+  } by {
     overlap_has_member(catchers, set)
   }
 
@@ -152,47 +160,47 @@ fn covers(set: Corners, catchers: [Corners]) -> Bool {
 pub fn rounded(
   survivors: [Mutant],
   equivalents: [Mutant],
-  gauge: Gauge,
+  tolerance: Tolerance,
   places: Places,
 ) -> List<Check> {
-  proved require every mutant in equivalents { gauge.tolerates(mutant) }
+  proved require every mutant in equivalents { tolerance.tolerates(mutant) }
 
   // Rounding never makes the original fail a check, or lets a survivor that matters get past them.
-  claim every check in result { spares_original(check, gauge) }
+  claim every check in result { spares_original(check, tolerance) }
   claim every mutant in survivors {
-    gauge.tolerates(mutant) or any check in result { kills(check, mutant, gauge) }
+    tolerance.tolerates(mutant) or any check in result { kills(check, mutant, tolerance) }
   }
 
   // Each check, by itself, fails on all that it names, and passes on all that's tolerated or
   // equivalent.
   claim every check in result {
     every mutant in survivors {
-      (if gauge.catches(check.corner, mutant) { kills(check, mutant, gauge) })
-        and (if gauge.tolerates(mutant) { not kills(check, mutant, gauge) })
+      (if tolerance.catches(check.corner, mutant) { kills(check, mutant, tolerance) })
+        and (if tolerance.tolerates(mutant) { not kills(check, mutant, tolerance) })
     }
   }
 
   claim every check in result {
-    every mutant in equivalents { not kills(check, mutant, gauge) }
+    every mutant in equivalents { not kills(check, mutant, tolerance) }
   }
 
-  claim result.size == fewest(survivors, gauge).size
-  claim every index, check in fewest(survivors, gauge) {
+  claim result.size == fewest(survivors, tolerance).size
+  claim every index, check in fewest(survivors, tolerance) {
     is_rounding_of(result[index], check, places)
   }
 
-  harmless = equivalents + survivors.filter(mutant => gauge.tolerates(mutant))
-  fewest(survivors, gauge)
-    .map(check => shortest_that_works(check, survivors, harmless, gauge, places))
+  harmless = equivalents + survivors.filter(mutant => tolerance.tolerates(mutant))
+  fewest(survivors, tolerance)
+    .map(check => shortest_that_works(check, survivors, harmless, tolerance, places))
 }
 
-spec fn spares_original(check: Check, gauge: Gauge) -> Bool {
-  identical(check.target, gauge.original.value.transform_point(check.corner))
-    or gauge.is_met_by(gauge.original.value, check.corner, check.target)
+spec fn spares_original(check: Check, tolerance: Tolerance) -> Bool {
+  identical(check.target, tolerance.gauge.original.value.transform_point(check.corner))
+    or tolerance.is_met_by(tolerance.gauge.original.value, check.corner, check.target)
 }
 
-spec fn kills(check: Check, mutant: Mutant, gauge: Gauge) -> Bool {
-  not gauge.is_met_by(mutant.matrix, check.corner, check.target)
+spec fn kills(check: Check, mutant: Mutant, tolerance: Tolerance) -> Bool {
+  not tolerance.is_met_by(mutant.matrix, check.corner, check.target)
 }
 
 // Says that only the target has changed, if anything has, and that it has at least `places`.
@@ -207,31 +215,34 @@ fn shortest_that_works(
   check: Check,
   survivors: [Mutant],
   harmless: [Mutant],
-  gauge: Gauge,
+  tolerance: Tolerance,
   places: Places,
 ) -> Check {
-  proved require identical(check.target, gauge.original.value.transform_point(check.corner))
-  proved require every mutant in harmless { not kills(check, mutant, gauge) }
-  claim spares_original(result, gauge) and is_rounding_of(result, check, places)
-  claim every mutant in harmless { not kills(result, mutant, gauge) }
+  proved require identical(
+    check.target,
+    tolerance.gauge.original.value.transform_point(check.corner),
+  )
+  proved require every mutant in harmless { not kills(check, mutant, tolerance) }
+  claim spares_original(result, tolerance) and is_rounding_of(result, check, places)
+  claim every mutant in harmless { not kills(result, mutant, tolerance) }
   claim every mutant in survivors {
-    if gauge.catches(check.corner, mutant) { kills(result, mutant, gauge) }
+    if tolerance.catches(check.corner, mutant) { kills(result, mutant, tolerance) }
   }
 
-  caught = survivors.filter(mutant => gauge.catches(check.corner, mutant))
+  caught = survivors.filter(mutant => tolerance.catches(check.corner, mutant))
   for count in places..=rounding.max_places {
     tried = check.rounded_to(count)
-    if surely_works(tried, harmless, caught, gauge) { return tried }
+    if surely_works(tried, harmless, caught, tolerance) { return tried }
   }
 
   check
 }
 
-fn surely_works(check: Check, harmless: [Mutant], caught: [Mutant], gauge: Gauge) -> Bool {
+fn surely_works(check: Check, harmless: [Mutant], caught: [Mutant], tolerance: Tolerance) -> Bool {
   Check { corner, target, .. } = check
-  gauge.surely_passes(corner, target, gauge.original.value)
-    and harmless.all(mutant => gauge.surely_passes(corner, target, mutant.matrix))
-    and caught.all(mutant => gauge.surely_fails(corner, target, mutant.matrix))
+  tolerance.surely_passes(corner, target, tolerance.gauge.original.value)
+    and harmless.all(mutant => tolerance.surely_passes(corner, target, mutant.matrix))
+    and caught.all(mutant => tolerance.surely_fails(corner, target, mutant.matrix))
 }
 
 fn Check.rounded_to(self, places: Places) -> Check {

@@ -2,14 +2,38 @@
 import server/scenarios { run_command, write_file }
 import ./fake_test { Behavior, Watch, Watcher }
 import ./harness { refusal, with_tool }
+import ./measuring { gauge_of }
 import ./model
 import ./mutation
-import ./parser
 import ./printed_checks { without_target }
-import ./rounding { Places }
 import ./samples { Region, Sample, Slack }
 
 with Watcher = Watch {}
+
+fn refusal_of(box: Str) -> Text {
+  _ = gauge_of("a = scale 1e10 1 1", box) catch Error(e) { return e.message() }
+  "accepted"
+}
+
+test refusal_of {
+  "-1,-.5,+0,1,2e3,3"    => "accepted"
+  "1,2,3,1,2,3"          => "accepted"
+  "0,0,0,-0,-0,-0"       => "accepted"
+  "0,-1e308,0,0,1e308,0" => "accepted"
+  ""                     => "--box has to be six numbers, X0,Y0,Z0,X1,Y1,Z1"
+  "0,0,0,1,1"            => "--box has to be six numbers, X0,Y0,Z0,X1,Y1,Z1"
+  "0,0,0,1,1,1,"         => "--box has to be six numbers, X0,Y0,Z0,X1,Y1,Z1"
+  "0,0,,1,1,1"           => "--box: '' isn't a finite number"
+  "0,0,0, 1,1,1"         => "--box: ' 1' isn't a finite number"
+  "0,0,0,1,1,nan"        => "--box: 'nan' isn't a finite number"
+  "0,0,0,1,1e999,1"      => "--box: '1e999' isn't a finite number"
+  "1e-400,0,0,1,1,1"     => "--box: '1e-400' underflows, since it's too small to hold"
+  "2,0,0,1,1,1"          => "--box has a low above its high"
+  "0,2,0,1,1,1"          => "--box has a low above its high"
+  "0,0,2,1,1,1"          => "--box has a low above its high"
+  "0,0,0,1e300,1,1"      => "--box: the corner 1e+300 0 0 overflows"
+  "-1e300,0,0,0,1,1"     => "--box: the corner -1e+300 0 0 overflows"
+}
 
 test "a wrong option is refused by name, before any test is run" with scenarios {
   (options, message) = each(

@@ -5,13 +5,12 @@ import io
 import sockets
 import system
 import ./equivalence
-import ./gauges { Gauge }
+import ./extras { Extras, is_tolerated_if_equivalent }
 import ./mutants { Mutant }
 import ./mutation
 import ./parser
 import ./pipeline { Pipeline }
 import ./report
-import ./rounding { Places }
 import ./runner
 import ./scoring { Finding }
 import ./transform
@@ -21,25 +20,19 @@ import ./underflow
 type Command =
   // run a test command on each mutant. It gets $MUTANT_FILE, $MUTANT_MATRIX and $MUTANT_ID, and an
   // argument {} becomes the file. Put -- before the command
-  | run(pipeline: cli.File, command: runner.Words, RunOptions, GaugeOptions)
+  | run(pipeline: cli.File, command: runner.Words, RunOptions, extras.Options)
   // list the mutants, and how much each changes the transform
-  | list(pipeline: cli.File, GaugeOptions)
+  | list(pipeline: cli.File, extras.Options)
   | show(pipeline: cli.File, id: Text?, ShowOptions)  // print a mutant, or with no id the original
 
 // The part of a run's command line that comes before `--`.
-type BeforeDashes = run(operands: List<Text>, RunOptions, GaugeOptions)
+type BeforeDashes = run(operands: List<Text>, RunOptions, extras.Options)
 
 type Timeout = Duration where it > 0s, "has to be more than 0s"
 
 data RunOptions {
   jobs: runner.Jobs?,      // how many tests to run at once (default: one for each core)
   timeout: Timeout = 60s,  // how long each run of the test may take
-}
-
-data GaugeOptions {
-  box: Text?,         // the low and high corners of a box around your model, to measure its shift
-  tolerance: Text?,   // how far a point may shift. Says which survivors matter, and what to check
-  decimals: Places?,  // round where each check goes to N places, or more if it wouldn't work with N
 }
 
 data ShowOptions {
@@ -49,10 +42,6 @@ data ShowOptions {
 Command is cli.Cli {}
 BeforeDashes is cli.Cli {}
 RunOptions is cli.Cli { jobs as "-j --jobs N", timeout as "-t --timeout" }
-
-GaugeOptions is cli.Cli {
-  box as "--box X0,Y0,Z0,X1,Y1,Z1", tolerance as "--tolerance D", decimals as "--decimals N"
-}
 
 table Trouble | exit_code: u8 {
   bad_input   | 2
@@ -88,41 +77,24 @@ fn load(file: Path) -> Pipeline {
   original
 }
 
-fn mutants_of(original: Pipeline, gauge: Gauge?) -> List<Mutant> {
+fn mutants_of(original: Pipeline, wanted: Extras) -> List<Mutant> {
   proved require equivalence.estimate(original).flaw() is none, not underflow.occurs_in(original)
 
   all = mutants.generate(original) catch e {
     fail bad_input("the mutant {e.id.label()} underflows, which could hide a change")
   }
 
-  if gauge is some(given) {
-    given.check_equivalents(all) catch e { fail bad_input(e.message()) }
+  if wanted is :advice(tolerance, _) {
+    tolerance.check_equivalents(all) catch e { fail bad_input(e.message()) }
   }
 
   all
 }
 
-fn gauge_for(original: Pipeline, options: GaugeOptions) -> Gauge? {
-  claim if succeeds and result is some(gauge) {
-    identical(gauge.original.value, transform.of_pipeline(original))
-      and (gauge.tolerance is none) == (options.tolerance is none)
-  }
+fn extras_for(original: Pipeline, options: extras.Options) -> Extras {
+  claim if succeeds { identical(result, extras.read(options, original)) }
 
-  claim if succeeds { (result is none) == (options.box is none) }
-  claim if options.decimals is not none and options.tolerance is none { fails }
-
-  if options.tolerance is none and options.decimals is not none {
-    fail bad_input("--decimals needs --tolerance")
-  }
-
-  if options.box is none and options.tolerance is not none {
-    fail bad_input("--tolerance needs --box")
-  }
-
-  box = try options.box
-  gauges.read(equivalence.estimate(original), box, options.tolerance) catch e {
-    fail bad_input(e.message())
-  }
+  extras.read(options, original) catch e { fail bad_input(e.message()) }
 }
 
 fn print(text: Str) {
@@ -174,19 +146,19 @@ fn explain(error: runner.Error, plan: runner.Plan) -> Failure {
 }
 
 // A signal cancels the tests, so that they're stopped and the temporary folder is removed.
-fn test_until_signal(original: Pipeline, plan: runner.Plan, gauge: Gauge?) -> List<Finding> {
+fn test_until_signal(original: Pipeline, plan: runner.Plan, wanted: Extras) -> List<Finding> {
   proved require equivalence.estimate(original).flaw() is none, not underflow.occurs_in(original)
   claim if succeeds { runner.are_findings_of(result, mutants.generate(original)) }
   claim if succeeds {
-    every finding in result { gauges.allows_verdict(gauge, finding.mutant) }
+    every finding in result { is_tolerated_if_equivalent(finding.mutant, wanted) }
   }
 
   claim before runner.test_mutants(_, tested, _) {
-    every mutant in tested { gauges.allows_verdict(gauge, mutant) }
+    every mutant in tested { is_tolerated_if_equivalent(mutant, wanted) }
   }
 
   // This never waits, so it wouldn't notice a signal that was being caught.
-  all = mutants_of(original, gauge)
+  all = mutants_of(original, wanted)
   (findings, received) = sockets.until_signal([:int, :term, :hup, :quit], 5s, () => {
     runner.test_mutants(original, all, plan)
   }) catch e {
@@ -202,41 +174,42 @@ fn test_until_signal(original: Pipeline, plan: runner.Plan, gauge: Gauge?) -> Li
 }
 
 // Returns the exit code.
-fn run(original: Pipeline, plan: runner.Plan, gauge: Gauge?, places: Places?) -> u8 {
+fn run(original: Pipeline, plan: runner.Plan, wanted: Extras) -> u8 {
   proved require equivalence.estimate(original).flaw() is none, not underflow.occurs_in(original)
 
-  findings = test_until_signal(original, plan, gauge)
-  print(report.results(findings, gauge, places))
-  scoring.exit_code(findings, gauge)
+  findings = test_until_signal(original, plan, wanted)
+  print(report.results(findings, wanted))
+  scoring.exit_code(findings, wanted.tolerance())
 }
 
 fn execute(command: Command) -> u8 {
   claim if succeeds and command is :run(_, _, _, _) {
     any test_until_signal(_, _, _) returned findings {
-      any gauge_for(_, _) returned gauge {
-        result == if scoring.are_all_caught_or_tolerated(findings, gauge) { 0 } else { 1 }
+      any extras_for(_, _) returned wanted {
+        result
+          == if scoring.are_all_caught_or_tolerated(findings, wanted.tolerance()) { 0 } else { 1 }
       }
     }
   }
 
   // The options are checked first, against the pipeline that's tested.
   claim before test_until_signal(tested, _, used) {
-    any gauge_for(measured, _) returned gauge {
-      identical(measured, tested) and identical(gauge, used)
+    any extras_for(measured, _) returned wanted {
+      identical(measured, tested) and identical(wanted, used)
     }
   }
 
   match command {
-    :run(file, words, options, gauge_options) => {
+    :run(file, words, options, extra_options) => {
       original = load(file.path())
       jobs = options.jobs else cores.count()
       plan = runner.Plan { command: words, jobs, timeout: options.timeout }
-      return run(original, plan, gauge_for(original, gauge_options), gauge_options.decimals)
+      return run(original, plan, extras_for(original, extra_options))
     }
-    :list(file, gauge_options) => {
+    :list(file, extra_options) => {
       original = load(file.path())
-      gauge = gauge_for(original, gauge_options)
-      print(report.listing(mutants_of(original, gauge), gauge, gauge_options.decimals))
+      wanted = extras_for(original, extra_options)
+      print(report.listing(mutants_of(original, wanted), wanted))
     }
     :show(file, id, options) => show(load(file.path()), id, options)
   }

@@ -1,27 +1,29 @@
 // Words what the tool has found.
 import unicode
 import ./checks { Check }
+import ./extras { Extras, is_tolerated_if_equivalent }
 import ./gauges { Gauge }
 import ./mutants { Mutant }
 import ./mutation { Id }
 import ./pipeline
-import ./rounding { Places }
 import ./scoring { Finding, Score }
 
-pub fn listing(mutants: [Mutant], gauge: Gauge? = none, places: Places? = none) -> Text {
-  proved require every mutant in mutants { gauges.allows_verdict(gauge, mutant) }
+pub fn listing(mutants: [Mutant], extras: Extras = :plain) -> Text {
+  proved require every mutant in mutants { is_tolerated_if_equivalent(mutant, extras) }
 
+  gauge = extras.gauge()
   var rows: List<List<Text>> = [["MUTANT"] + change_headings(gauge)]
   for mutant in mutants { rows.push([mutant.id.label()] + change_cells(mutant, gauge)) }
 
   equivalent = mutants.count(mutant => mutant.is_equivalent)
   "{unicode.format_table(rows, [])}\n{count_text(mutants.size)}, {equivalent} equivalent\n"
-    + advice(mutants, mutants.filter(mutant => not mutant.is_equivalent), gauge, places)
+    + advice(mutants, mutants.filter(mutant => not mutant.is_equivalent), extras)
 }
 
-pub fn results(findings: [Finding], gauge: Gauge? = none, places: Places? = none) -> Text {
-  proved require every finding in findings { gauges.allows_verdict(gauge, finding.mutant) }
+pub fn results(findings: [Finding], extras: Extras = :plain) -> Text {
+  proved require every finding in findings { is_tolerated_if_equivalent(finding.mutant, extras) }
 
+  gauge = extras.gauge()
   var rows: List<List<Text>> = [["MUTANT", "VERDICT"] + change_headings(gauge)]
   for finding in findings {
     mutant = finding.mutant
@@ -29,7 +31,7 @@ pub fn results(findings: [Finding], gauge: Gauge? = none, places: Places? = none
   }
 
   "{unicode.format_table(rows, [])}\n{warning(findings)}{summary(findings)}"
-    + advice(findings.map(finding => finding.mutant), scoring.survivors(findings), gauge, places)
+    + advice(findings.map(finding => finding.mutant), scoring.survivors(findings), extras)
 }
 
 fn change_headings(gauge: Gauge?) -> List<Text> {
@@ -47,16 +49,15 @@ fn change_cells(mutant: Mutant, gauge: Gauge?) -> List<Text> {
 
 // Says which survivors don't matter, and what to check for the rest. It's empty if there's no
 // tolerance.
-fn advice(mutants: [Mutant], survivors: [Mutant], gauge: Gauge?, places: Places?) -> Text {
-  proved require every mutant in mutants { gauges.allows_verdict(gauge, mutant) }
+fn advice(mutants: [Mutant], survivors: [Mutant], extras: Extras) -> Text {
+  proved require every mutant in mutants { is_tolerated_if_equivalent(mutant, extras) }
 
-  given = gauge else return ""
-  if given.tolerance is none { return "" }
-  tolerated = survivors.filter(mutant => given.tolerates(mutant)).map(mutant => mutant.id)
+  :advice(tolerance, places) = extras else return ""
+  tolerated = survivors.filter(mutant => tolerance.tolerates(mutant)).map(mutant => mutant.id)
   printed = if places is some(count) {
-    checks.rounded(survivors, mutants.filter(mutant => mutant.is_equivalent), given, count)
+    checks.rounded(survivors, mutants.filter(mutant => mutant.is_equivalent), tolerance, count)
   } else {
-    checks.fewest(survivors, given)
+    checks.fewest(survivors, tolerance)
   }
 
   "tolerated: {ids_text(tolerated)}\n{printed.map(check_line).join("")}"

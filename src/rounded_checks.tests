@@ -1,10 +1,9 @@
 // Tests how many places each check gets with --decimals, and that it still works.
 import server/scenarios { CommandResult, run_command, write_file }
 import ./checks { rounded }
-import ./equivalence
-import ./gauges
 import ./fake_test { Watch, Watcher }
 import ./harness { with_tool }
+import ./measuring { tolerance_of }
 import ./model
 import ./mutants
 import ./mutation
@@ -16,12 +15,11 @@ import ./samples { Region, Sample, Slack, far_mirror, slide }
 
 with Watcher = Watch {}
 
-fn targets_of(source: Str, box: Str, tolerance: Str, places: Places) -> Text {
-  original = parser.parse(source)
-  gauge = gauges.read(equivalence.estimate(original), box, tolerance)
-  all = mutants.generate(original)
+fn targets_of(source: Str, box: Str, most: Str, places: Places) -> Text {
+  all = mutants.generate(parser.parse(source))
   survivors = all.filter(mutant => not mutant.is_equivalent)
-  rounded(survivors, all.filter(mutant => mutant.is_equivalent), gauge, places)
+  equivalents = all.filter(mutant => mutant.is_equivalent)
+  rounded(survivors, equivalents, tolerance_of(source, box, most), places)
     .map(check => pipeline.vector_text(check.target))
     .join(", ")
 }

@@ -2,6 +2,8 @@
 import extra/space
 import ./pipeline { Vector }
 
+pub const quarter_turn = "e = euler zyx 90 0 0"
+
 // The original puts the origin at 0.4 0 5, and 3-swap-order puts it at 0.8 0 5.
 pub const slide = """
   a = translate 0.4 5 0

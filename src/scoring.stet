@@ -1,6 +1,6 @@
 // Gives each tested mutant its verdict, and adds the verdicts up.
-import ./gauges { Gauge }
 import ./mutants { Mutant }
+import ./tolerances { Tolerance }
 
 // How one run of the user's test command ended.
 pub type Outcome = passed | failed | timed_out
@@ -105,22 +105,24 @@ pub fn Score.per_mille(self) -> Int? {
 }
 
 // Returns 1 if a mutant that changes the transform was neither killed nor tolerated.
-pub fn exit_code(findings: [Finding], gauge: Gauge?) -> u8 {
-  claim result == if are_all_caught_or_tolerated(findings, gauge) { 0 } else { 1 }
+pub fn exit_code(findings: [Finding], tolerance: Tolerance?) -> u8 {
+  claim result == if are_all_caught_or_tolerated(findings, tolerance) { 0 } else { 1 }
 
   is_clean = findings.all(finding => match finding.verdict() {
     :killed | :equivalent => true
-    :survived => gauge is some(given) and given.tolerates(finding.mutant)
+    :survived => tolerance is some(given) and given.tolerates(finding.mutant)
     :timed_out => false
   })
 
   if is_clean { 0 } else { 1 }
 }
 
-pub spec fn are_all_caught_or_tolerated(findings: [Finding], gauge: Gauge?) -> Bool {
+pub spec fn are_all_caught_or_tolerated(findings: [Finding], tolerance: Tolerance?) -> Bool {
   every finding in findings {
     finding.mutant.is_equivalent
       or finding.outcome == :failed
-      or (finding.outcome == :passed and gauge is some(given) and given.tolerates(finding.mutant))
+      or (finding.outcome == :passed
+        and tolerance is some(given)
+        and given.tolerates(finding.mutant))
   }
 }

@@ -2,9 +2,43 @@
 import server/scenarios { CommandResult, run_command, write_file }
 import ./fake_test { Watch, Watcher }
 import ./harness { refusal, with_tool }
-import ./samples { far_mirror }
+import ./measuring { gauge_of, mutant_of, tolerance_of }
+import ./model
+import ./parser
+import ./samples { Region, Sample, far_mirror, quarter_turn }
 
 with Watcher = Watch {}
+
+fn is_tolerated(source: Str, label: Str, box: Str, most: Str) -> Bool {
+  tolerance_of(source, box, most).tolerates(mutant_of(source, label))
+}
+
+// The transpose of a quarter turn moves a point by twice its distance from the z axis.
+test is_tolerated {
+  quarter_turn, "1-transpose", "0,0,0,3,4,0", "10"                => true
+  quarter_turn, "1-transpose", "0,0,0,3,4,0", "9.999999999999998" => false
+  quarter_turn, "1-transpose", "0,0,0,5.0001,0,0", "10"           => false
+  quarter_turn, "1-transpose", "0,0,0,4.9998,0,0", "9.9997"       => true
+  quarter_turn, "1-transpose", "0,0,0,3e-200,4e-200,0", "9e-200"  => false
+  quarter_turn, "1-transpose", "0,0,0,3e200,4e200,0", "11e200"    => true
+  quarter_turn, "1-transpose", "0,0,0,1e308,0,0", "1.7e308"       => false
+}
+
+test "with no tolerance, even a mutant that moves nothing isn't tolerated" with scenarios {
+  with_tool(() => {
+    write_file("quarter", quarter_turn)
+    expect run_command("run quarter --box 0,0,0,0,0,0 -- pass").exit_code == 1
+  })
+}
+
+test "a mutant whose matrix overflows is never tolerated" {
+  expect not is_tolerated(
+    "q = quat 0 0 1e200 0 normalize",
+    "1-drop-normalization",
+    "0,0,0,0,0,0",
+    "1e308",
+  )
+}
 
 test "a tolerated mutant still survives, but the run passes" with scenarios {
   expected = """
@@ -75,6 +109,52 @@ test "a mutant that timed out isn't tolerated, and gets no check" with scenarios
   })
 }
 
+fn accepts(source: Str, box: Str, most: Str) -> Bool {
+  _ = tolerance_of(source, box, most) catch :bad_tolerance(:too_fine(_)) { return false }
+  true
+}
+
+const earth = "-6378137,-6378137,-6378137,6378137,6378137,6378137"
+const there_and_back = "a = translate 1e9 0 0\nb = translate -1e9 0 0\nc = compose a b"
+
+// These figures come from README.md.
+test accepts {
+  "e = euler zyx 30 0 0", earth, "0.001"                          => true
+  "e = euler zyx 30 0 0", earth, "1e-6"                           => true
+  "e = euler zyx 30 0 0", earth, "1e-7"                           => false
+  "e = euler zyx 30 0 0", "-6378137,0,0,0,0,0", "1e-8"            => false
+  "e = euler zyx 30 0 0", "0,0,0,1,1,1", "1e-13"                  => true
+  "e = euler zyx 30 0 0", "0,0,0,0,0,0", "1e-300"                 => true
+  "a = scale 1e-90 1e-90 1e-90", "0,0,0,1,1,1", "1e-100"          => true
+  "a = translate 0 0 6378137", "0,0,0,0,0,0", "1e-8"              => false
+  "a = translate 0 0 -6378137", "0,0,6378137,0,0,6378137", "1e-8" => false
+  there_and_back, "0,0,0,1,1,1", "1e-6"                           => false
+  there_and_back, "0,0,0,1,1,1", "0.001"                          => true
+}
+
+test "a millimetre is accepted on the whole Earth, even after a long chain of steps" {
+  var source = "all0 = translate 6378137 6378137 6378137\n"
+  for index in 0..1000 {
+    source.add("turn{index} = euler zyx {index} 20 30\n")
+    source.add("all{index + 1} = compose all{index} turn{index}\n")
+  }
+
+  expect accepts(source, earth, "0.001")
+}
+
+// The model works in another way than the matrices do, so its float errors are different.
+test "even at the finest tolerance, the plain model passes a check at any corner" (
+  sample: Sample,
+  region: Region,
+) {
+  original = parser.parse(sample.source())
+  gauge = gauge_of(sample.source(), region.text())
+  for corner in gauge.corners {
+    target = gauge.original.value.transform_point(corner)
+    expect (model.moved(original, corner) - target).length() <= finest_for(gauge)
+  }
+}
+
 test "a tolerance that float errors alone could exceed is refused" with scenarios {
   with_tool(() => {
     write_file("turn", "turn = euler zyx 30 0 0")
@@ -84,6 +164,59 @@ test "a tolerance that float errors alone could exceed is refused" with scenario
           + "The limit for this pipeline and box is about 3.01e-07"
       )
   })
+}
+
+fn refusal_for_equivalents(source: Str, box: Str, most: Str) -> Text {
+  all = mutants.generate(parser.parse(source))
+  tolerance_of(source, box, most).check_equivalents(all) catch Error(e) { return e.message() }
+  "accepted"
+}
+
+// All of these numbers are exact in floats, so distances can tie with each other and the tolerance.
+test "the first of the equivalent mutants that go farthest past the tolerance is named" {
+  (first, second, most) = (each(0, 2, 4, 6), each(0, 2, 4, 6), each(1..=6))
+  unit = 1.0 / 1048576.0
+  source = """
+    a = translate {F64(first) * unit / 2.0} 0 0
+    b = scale -1 1 1
+    c = compose a b
+    d = translate 0 {F64(second) * unit / 2.0} 0
+    e = scale 1 -1 1
+    f = compose d e
+    g = compose c f
+    h = translate 6378137 6378137 0
+    i = compose g h
+    """
+  refusal = refusal_for_equivalents(source, "0,0,0,1,1,1", "{F64(most) * unit}")
+  (label, farthest) = if first >= second {
+    ("3-swap-order", first)
+  } else {
+    ("6-swap-order", second)
+  }
+
+  if farthest <= most {
+    expect refusal == "accepted"
+  } else {
+    expect refusal.contains(" {label} ")
+    expect refusal.ends_with(" {printf.format_double(F64(farthest) * unit, 'g', 3)}")
+  }
+}
+
+const nearly_unit = "r = quat 0 0 0.707106781187 0.707106781187 normalize"
+
+test "the farthest corner counts, wherever it comes in the box" with scenarios {
+  box = each("0,0,0,6378137,0,0", "-6378137,0,0,0,0,0", "0,-1e6,0,0,6378137,0")
+  expect refusal_for_equivalents(nearly_unit, box, "1e-6").ends_with(" 1.15e-05")
+  expect refusal_for_equivalents(nearly_unit, box, "1.2e-5") == "accepted"
+  with_tool(() => {
+    write_file("near", nearly_unit)
+    expect run_command("list near --box {box}").exit_code == 0
+  })
+}
+
+test "no tolerance is accepted if an equivalent mutant overflows on a corner" {
+  expect refusal_for_equivalents(nearly_unit, "0,0,0,1.797693134862e308,0,0", "1e308")
+    == "--tolerance can't be met, since the equivalent mutant 1-drop-normalization overflows on a corner"
 }
 
 fn exceeded_by(label: Str, distance: Str) -> CommandResult {
