@@ -1,12 +1,11 @@
 // Picks the fewest corners for a test to check, so that it catches every survivor that matters.
 import ./mutants { Mutant }
-import ./mutation { Id }
 import ./pipeline { Vector }
-import ./rounding { Places }
 import ./tolerances { Tolerance }
 
-// `target` is where the original puts the corner, either in full or rounded.
-pub data Check { corner: Vector, target: Vector, caught: List<Id> }
+// `target` is where the original puts the corner, either in full or rounded. `caught` has the
+// survivors that the corner catches.
+pub data Check { corner: Vector, target: Vector, caught: List<Mutant> }
 
 // A set of corners, with the first in the highest bit. So of two sets of one size, the one whose
 // corners come earlier is the larger number.
@@ -69,14 +68,17 @@ pub fn fewest(survivors: [Mutant], tolerance: Tolerance) -> List<Check> {
   checks
 }
 
+// Says that a test with this check fails on a mutant.
+pub spec fn kills(check: Check, mutant: Mutant, tolerance: Tolerance) -> Bool {
+  not tolerance.is_met_by(mutant.matrix, check.corner, check.target)
+}
+
 // Says that a check is of a corner, that the original meets it, and that it names what it catches.
 spec fn is_true(check: Check, survivors: [Mutant], tolerance: Tolerance) -> Bool {
   (any corner in tolerance.gauge.corners { identical(corner, check.corner) })
     and identical(check.target, tolerance.gauge.original.value.transform_point(check.corner))
     and check.target.is_finite()
-    and check.caught == survivors
-      .filter(mutant => tolerance.catches(check.corner, mutant))
-      .map(mutant => mutant.id)
+    and identical(check.caught, survivors.filter(mutant => tolerance.catches(check.corner, mutant)))
 }
 
 spec fn catches_all(set: Corners, survivors: [Mutant], tolerance: Tolerance) -> Bool {
@@ -95,7 +97,7 @@ fn check_at(corner: Vector, survivors: [Mutant], tolerance: Tolerance) -> Check 
   Check {
     corner,
     target: tolerance.gauge.target_of(corner),
-    caught: survivors.filter(mutant => tolerance.catches(corner, mutant)).map(mutant => mutant.id),
+    caught: survivors.filter(mutant => tolerance.catches(corner, mutant)),
   }
 }
 
@@ -153,98 +155,4 @@ spec fn is_as_good(a: Corners, b: Corners) -> Bool {
 // A survivor that nothing catches is tolerated, so it needs no corner.
 fn covers(set: Corners, catchers: [Corners]) -> Bool {
   catchers.all(corners => corners == 0 or (corners & set) != 0)
-}
-
-// Returns the fewest checks, with each target rounded to the fewest places, from `places` up, with
-// which that check still works.
-pub fn rounded(
-  survivors: [Mutant],
-  equivalents: [Mutant],
-  tolerance: Tolerance,
-  places: Places,
-) -> List<Check> {
-  proved require every mutant in equivalents { tolerance.tolerates(mutant) }
-
-  // Rounding never makes the original fail a check, or lets a survivor that matters get past them.
-  claim every check in result { spares_original(check, tolerance) }
-  claim every mutant in survivors {
-    tolerance.tolerates(mutant) or any check in result { kills(check, mutant, tolerance) }
-  }
-
-  // Each check, by itself, fails on all that it names, and passes on all that's tolerated or
-  // equivalent.
-  claim every check in result {
-    every mutant in survivors {
-      (if tolerance.catches(check.corner, mutant) { kills(check, mutant, tolerance) })
-        and (if tolerance.tolerates(mutant) { not kills(check, mutant, tolerance) })
-    }
-  }
-
-  claim every check in result {
-    every mutant in equivalents { not kills(check, mutant, tolerance) }
-  }
-
-  claim result.size == fewest(survivors, tolerance).size
-  claim every index, check in fewest(survivors, tolerance) {
-    is_rounding_of(result[index], check, places)
-  }
-
-  harmless = equivalents + survivors.filter(mutant => tolerance.tolerates(mutant))
-  fewest(survivors, tolerance)
-    .map(check => shortest_that_works(check, survivors, harmless, tolerance, places))
-}
-
-spec fn spares_original(check: Check, tolerance: Tolerance) -> Bool {
-  identical(check.target, tolerance.gauge.original.value.transform_point(check.corner))
-    or tolerance.is_met_by(tolerance.gauge.original.value, check.corner, check.target)
-}
-
-spec fn kills(check: Check, mutant: Mutant, tolerance: Tolerance) -> Bool {
-  not tolerance.is_met_by(mutant.matrix, check.corner, check.target)
-}
-
-// Says that only the target has changed, if anything has, and that it has at least `places`.
-spec fn is_rounding_of(check: Check, full: Check, places: Places) -> Bool {
-  identical(check.corner, full.corner)
-    and check.caught == full.caught
-    and (identical(check.target, full.target)
-      or any count in places..=15 { identical(check.target, full.rounded_to(count).target) })
-}
-
-fn shortest_that_works(
-  check: Check,
-  survivors: [Mutant],
-  harmless: [Mutant],
-  tolerance: Tolerance,
-  places: Places,
-) -> Check {
-  proved require identical(
-    check.target,
-    tolerance.gauge.original.value.transform_point(check.corner),
-  )
-  proved require every mutant in harmless { not kills(check, mutant, tolerance) }
-  claim spares_original(result, tolerance) and is_rounding_of(result, check, places)
-  claim every mutant in harmless { not kills(result, mutant, tolerance) }
-  claim every mutant in survivors {
-    if tolerance.catches(check.corner, mutant) { kills(result, mutant, tolerance) }
-  }
-
-  caught = survivors.filter(mutant => tolerance.catches(check.corner, mutant))
-  for count in places..=rounding.max_places {
-    tried = check.rounded_to(count)
-    if surely_works(tried, harmless, caught, tolerance) { return tried }
-  }
-
-  check
-}
-
-fn surely_works(check: Check, harmless: [Mutant], caught: [Mutant], tolerance: Tolerance) -> Bool {
-  Check { corner, target, .. } = check
-  tolerance.surely_passes(corner, target, tolerance.gauge.original.value)
-    and harmless.all(mutant => tolerance.surely_passes(corner, target, mutant.matrix))
-    and caught.all(mutant => tolerance.surely_fails(corner, target, mutant.matrix))
-}
-
-fn Check.rounded_to(self, places: Places) -> Check {
-  Check { ..self, target: @target.map(number => rounding.to_places(number, places)) }
 }

@@ -4,8 +4,8 @@ import ./checks { Check }
 import ./extras { Extras, is_tolerated_if_equivalent }
 import ./gauges { Gauge }
 import ./mutants { Mutant }
-import ./mutation { Id }
 import ./pipeline
+import ./rounded_checks
 import ./scoring { Finding, Score }
 
 pub fn listing(mutants: [Mutant], extras: Extras = :plain) -> Text {
@@ -53,9 +53,14 @@ fn advice(mutants: [Mutant], survivors: [Mutant], extras: Extras) -> Text {
   proved require every mutant in mutants { is_tolerated_if_equivalent(mutant, extras) }
 
   :advice(tolerance, places) = extras else return ""
-  tolerated = survivors.filter(mutant => tolerance.tolerates(mutant)).map(mutant => mutant.id)
+  tolerated = survivors.filter(mutant => tolerance.tolerates(mutant))
   printed = if places is some(count) {
-    checks.rounded(survivors, mutants.filter(mutant => mutant.is_equivalent), tolerance, count)
+    rounded_checks.fewest(
+      survivors,
+      mutants.filter(mutant => mutant.is_equivalent),
+      tolerance,
+      count,
+    )
   } else {
     checks.fewest(survivors, tolerance)
   }
@@ -68,8 +73,8 @@ fn check_line(check: Check) -> Text {
     + "which catches {ids_text(check.caught)}\n"
 }
 
-fn ids_text(ids: [Id]) -> Text {
-  if ids.is_empty() { "none" } else { ids.map(id => id.label()).join(", ") }
+fn ids_text(mutants: [Mutant]) -> Text {
+  if mutants.is_empty() { "none" } else { mutants.map(mutant => mutant.id.label()).join(", ") }
 }
 
 // A test that rejects the original's own transform may be killing other mutants for no good reason.

@@ -1,3 +1,4 @@
+import ./mutation { Id }
 import ./scoring { Outcome }
 import ./transform { Transform }
 

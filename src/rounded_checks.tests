@@ -1,16 +1,13 @@
 // Tests how many places each check gets with --decimals, and that it still works.
 import server/scenarios { CommandResult, run_command, write_file }
-import ./checks { rounded }
 import ./fake_test { Watch, Watcher }
 import ./harness { with_tool }
 import ./measuring { tolerance_of }
 import ./model
-import ./mutants
 import ./mutation
 import ./parser
 import ./pipeline { Pipeline }
 import ./printed_checks { checks_in, expect_checks_to_work, point_in }
-import ./rounding { Places }
 import ./samples { Region, Sample, Slack, far_mirror, slide }
 
 with Watcher = Watch {}
@@ -19,7 +16,7 @@ fn targets_of(source: Str, box: Str, most: Str, places: Places) -> Text {
   all = mutants.generate(parser.parse(source))
   survivors = all.filter(mutant => not mutant.is_equivalent)
   equivalents = all.filter(mutant => mutant.is_equivalent)
-  rounded(survivors, equivalents, tolerance_of(source, box, most), places)
+  fewest(survivors, equivalents, tolerance_of(source, box, most), places)
     .map(check => pipeline.vector_text(check.target))
     .join(", ")
 }

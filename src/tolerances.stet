@@ -95,24 +95,3 @@ fn worst_miss(mutant: Mutant, gauge: Gauge) -> F64 {
 
   if worst.is_finite() { worst } else { F64.infinity() }
 }
-
-// Says whether a matrix passes a check that a point goes to `target`, whatever the test's float
-// errors.
-pub fn Tolerance.surely_passes(self, point: Vector, target: Vector, matrix: Transform) -> Bool {
-  claim if result { @is_met_by(matrix, point, target) }
-
-  @is_clearly_within(miss(matrix, point, target)) == true
-}
-
-// Says whether a matrix fails such a check, or overflows on it, whatever the test's float errors.
-pub fn Tolerance.surely_fails(self, point: Vector, target: Vector, matrix: Transform) -> Bool {
-  claim if result { not @is_met_by(matrix, point, target) }
-
-  @is_clearly_within(miss(matrix, point, target)) == false
-}
-
-// Returns none if the distance is so near the tolerance that float errors could
-// decide.
-fn Tolerance.is_clearly_within(self, distance: F64) -> Bool? {
-  if (distance - @most).abs() < @finest { none } else { distance <= @most }
-}
