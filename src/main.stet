@@ -4,6 +4,7 @@ import cores
 import io
 import sockets
 import system
+import ./command_line { Command, ShowOptions }
 import ./equivalence
 import ./extras { Extras, is_tolerated_if_equivalent }
 import ./mutants { Mutant }
@@ -15,33 +16,6 @@ import ./runner
 import ./scoring { Finding }
 import ./transform
 import ./underflow
-
-// Finds out whether your tests would catch mistakes in a 3D transform pipeline.
-type Command =
-  // run a test command on each mutant. It gets $MUTANT_FILE, $MUTANT_MATRIX and $MUTANT_ID, and an
-  // argument {} becomes the file. Put -- before the command
-  | run(pipeline: cli.File, command: runner.Words, RunOptions, extras.Options)
-  // list the mutants, and how much each changes the transform
-  | list(pipeline: cli.File, extras.Options)
-  | show(pipeline: cli.File, id: Text?, ShowOptions)  // print a mutant, or with no id the original
-
-// The part of a run's command line that comes before `--`.
-type BeforeDashes = run(operands: List<Text>, RunOptions, extras.Options)
-
-type Timeout = Duration where it > 0s, "has to be more than 0s"
-
-data RunOptions {
-  jobs: runner.Jobs?,      // how many tests to run at once (default: one for each core)
-  timeout: Timeout = 60s,  // how long each run of the test may take
-}
-
-data ShowOptions {
-  matrix: Bool,  // print the 16 numbers of its matrix instead, row by row
-}
-
-Command is cli.Cli {}
-BeforeDashes is cli.Cli {}
-RunOptions is cli.Cli { jobs as "-j --jobs N", timeout as "-t --timeout" }
 
 table Trouble | exit_code: u8 {
   bad_input   | 2
@@ -217,39 +191,14 @@ fn execute(command: Command) -> u8 {
   0
 }
 
-// Says whether these are a run's arguments, and its test command doesn't all follow a `--`.
-// `cli.read` would take the options of such a command for ours.
-fn lacks_dashes(arguments: [Text]) -> Bool {
-  if arguments.first() != "run" { return false }
-  dashes = arguments.find("--")
-  ours = arguments[..dashes else arguments.size]
-
-  // Parsing would stop at a request for help, and miss the operands after it.
-  without_help = ours.filter(word => word != "-h" and word != "--help")
-  if dashes is none and without_help.size == ours.size { return true }
-
-  // The only operand that may come before `--` is the pipeline.
-  :run(operands, _, _) = cli.parse<BeforeDashes>("transmute", without_help) catch e {
-    return e.operand_count > 1
-  }
-
-  operands.size > 1
-}
-
 fn main() -> u8 {
   // A run that broke off can't be taken for a pass, or for a weak test.
   claim execute never failed or result == 2 or result == 3
   claim every execute(_) returned code { result == code }
-  claim lacks_dashes returned true or cli.read<Command> failed _ or execute called
-  claim before execute(_) { lacks_dashes returned false }
+  claim command_line.read failed _ or execute called
+  claim before execute(_) { command_line.read returned _ }
 
-  if lacks_dashes(Env.args().map(argument => "{argument}")) {
-    return cli.report(
-      cli.invalid("transmute", "put -- before the command, as in: run my.pipeline -- make test")
-    )
-  }
-
-  command = cli.read<Command>("transmute") catch e { return cli.report(e) }
+  command = command_line.read() catch e { return cli.report(e) }
   execute(command) catch failure {
     io.print_error("transmute: {system.unquoted_line(failure.message)}")
     for line in failure.details.lines().last_items(max_detail_lines) { io.print_error("  {line}") }
