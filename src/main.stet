@@ -51,24 +51,26 @@ fn load(file: Path) -> Pipeline {
   original
 }
 
-fn mutants_of(original: Pipeline, wanted: Extras) -> List<Mutant> {
-  proved require equivalence.estimate(original).flaw() is none, not underflow.occurs_in(original)
-
-  all = mutants.generate(original) catch e {
-    fail bad_input("the mutant {e.id.label()} underflows, which could hide a change")
-  }
-
-  if wanted is :advice(tolerance, _) {
-    tolerance.check_equivalents(all) catch e { fail bad_input(e.message()) }
-  }
-
-  all
-}
-
 fn extras_for(original: Pipeline, options: extras.Options) -> Extras {
   claim if succeeds { identical(result, extras.read(options, original)) }
 
   extras.read(options, original) catch e { fail bad_input(e.message()) }
+}
+
+fn mutants_of(original: Pipeline) -> List<Mutant> {
+  proved require equivalence.estimate(original).flaw() is none, not underflow.occurs_in(original)
+
+  mutants.generate(original) catch e {
+    fail bad_input("the mutant {e.id.label()} underflows, which could hide a change")
+  }
+}
+
+// Refuses a tolerance that an equivalent mutant exceeds, which `extras_for` is too early to know.
+fn check_tolerance(extras: Extras, all: [Mutant]) {
+  claim succeeds == every mutant in all { is_tolerated_if_equivalent(mutant, extras) }
+
+  :advice(tolerance, _) = extras else return
+  tolerance.check_equivalents(all) catch e { fail bad_input(e.message()) }
 }
 
 fn print(text: Str) {
@@ -120,19 +122,10 @@ fn explain(error: runner.Error, plan: runner.Plan) -> Failure {
 }
 
 // A signal cancels the tests, so that they're stopped and the temporary folder is removed.
-fn test_until_signal(original: Pipeline, plan: runner.Plan, wanted: Extras) -> List<Finding> {
-  proved require equivalence.estimate(original).flaw() is none, not underflow.occurs_in(original)
-  claim if succeeds { runner.are_findings_of(result, mutants.generate(original)) }
-  claim if succeeds {
-    every finding in result { is_tolerated_if_equivalent(finding.mutant, wanted) }
-  }
+fn test_until_signal(original: Pipeline, all: [Mutant], plan: runner.Plan) -> List<Finding> {
+  proved require all.map(mutant => mutant.id) == mutation.ids(original)
+  claim if succeeds { runner.are_findings_of(result, all) }
 
-  claim before runner.test_mutants(_, tested, _) {
-    every mutant in tested { is_tolerated_if_equivalent(mutant, wanted) }
-  }
-
-  // This never waits, so it wouldn't notice a signal that was being caught.
-  all = mutants_of(original, wanted)
   (findings, received) = sockets.until_signal([:int, :term, :hup, :quit], 5s, () => {
     runner.test_mutants(original, all, plan)
   }) catch e {
@@ -148,28 +141,50 @@ fn test_until_signal(original: Pipeline, plan: runner.Plan, wanted: Extras) -> L
 }
 
 // Returns the exit code.
-fn run(original: Pipeline, plan: runner.Plan, wanted: Extras) -> u8 {
+fn run(original: Pipeline, plan: runner.Plan, extras: Extras) -> u8 {
+  proved require equivalence.estimate(original).flaw() is none, not underflow.occurs_in(original)
+  claim every test_until_signal returned findings {
+    runner.are_findings_of(findings, mutants.generate(original))
+  }
+
+  // Making the mutants never waits, so it wouldn't notice a signal once those are being caught.
+  all = mutants_of(original)
+  check_tolerance(extras, all)
+  findings = test_until_signal(original, all, plan)
+  print(report.results(findings, extras))
+  scoring.exit_code(findings, extras.tolerance())
+}
+
+fn list(original: Pipeline, extras: Extras) {
   proved require equivalence.estimate(original).flaw() is none, not underflow.occurs_in(original)
 
-  findings = test_until_signal(original, plan, wanted)
-  print(report.results(findings, wanted))
-  scoring.exit_code(findings, wanted.tolerance())
+  all = mutants_of(original)
+  check_tolerance(extras, all)
+  print(report.listing(all, extras))
 }
 
 fn execute(command: Command) -> u8 {
   claim if succeeds and command is :run(_, _, _, _) {
     any test_until_signal(_, _, _) returned findings {
-      any extras_for(_, _) returned wanted {
+      any extras_for(_, _) returned chosen {
         result
-          == if scoring.are_all_caught_or_tolerated(findings, wanted.tolerance()) { 0 } else { 1 }
+          == if scoring.are_all_caught_or_tolerated(findings, chosen.tolerance()) { 0 } else { 1 }
       }
     }
   }
 
   // The options are checked first, against the pipeline that's tested.
-  claim before test_until_signal(tested, _, used) {
-    any extras_for(measured, _) returned wanted {
-      identical(measured, tested) and identical(wanted, used)
+  claim before run(tested, _, used) {
+    any extras_for(measured, _) returned chosen {
+      identical(measured, tested) and identical(chosen, used)
+    }
+  }
+
+  // No test is run with a tolerance that an equivalent mutant exceeds.
+  claim before runner.test_mutants(tested, all, _) {
+    any extras_for(measured, _) returned chosen {
+      identical(measured, tested)
+        and every mutant in all { is_tolerated_if_equivalent(mutant, chosen) }
     }
   }
 
@@ -182,8 +197,7 @@ fn execute(command: Command) -> u8 {
     }
     :list(file, extra_options) => {
       original = load(file.path())
-      wanted = extras_for(original, extra_options)
-      print(report.listing(mutants_of(original, wanted), wanted))
+      list(original, extras_for(original, extra_options))
     }
     :show(file, id, options) => show(load(file.path()), id, options)
   }
