@@ -98,20 +98,8 @@ fn show(original: Pipeline, id: Text?, options: ShowOptions) {
 }
 
 fn explain(error: runner.Error, plan: runner.Plan) -> Failure {
-  broke = "the test no longer passes on the original pipeline. After the mutants, it"
   match error {
-    :original_failed(:before_mutants, code, output) => {
-      no_results("the test fails on the original pipeline, with exit code {code}", output)
-    }
-    :original_timed_out(:before_mutants, output) => {
-      no_results("the test takes over {plan.timeout} on the original pipeline", output)
-    }
-    :original_failed(:after_mutants, code, output) => {
-      no_results("{broke} fails with exit code {code}", output)
-    }
-    :original_timed_out(:after_mutants, output) => {
-      no_results("{broke} takes over {plan.timeout}", output)
-    }
+    :original_rejected(stage, setback, output) => no_results(setback_text(stage, setback), output)
     :passed_alone(id) => no_results(
       "the test failed on {id.label()} and then passed on it alone, "
         + "so it's flaky or can't run side by side. Try --jobs 1"
@@ -119,6 +107,15 @@ fn explain(error: runner.Error, plan: runner.Plan) -> Failure {
     :not_run(reason) => no_results("can't run '{plan.command[0]}': {reason}")
     :interrupted => no_results("interrupted")
   }
+}
+
+const broke = "the test no longer passes on the original pipeline. After the mutants, it"
+
+table setback_text(stage: runner.Stage, setback: runner.Setback) -> Text {
+  :before_mutants | :failed(code)     => "the test fails on the original pipeline, with exit code {code}"
+  :before_mutants | :timed_out(limit) => "the test takes over {limit} on the original pipeline"
+  :after_mutants  | :failed(code)     => "{broke} fails with exit code {code}"
+  :after_mutants  | :timed_out(limit) => "{broke} takes over {limit}"
 }
 
 // A signal cancels the tests, so that they're stopped and the temporary folder is removed.

@@ -19,10 +19,12 @@ pub data Plan { command: Words, jobs: Jobs, timeout: Duration }
 // When the test is run on the original.
 pub type Stage = before_mutants | after_mutants
 
+// How the test failed to pass on the original.
+pub type Setback = failed(exit_code: Int) | timed_out(Duration)
+
 // The reasons that a run gives no verdicts. `output` is the end of what the test printed.
 pub type Error =
-  | original_failed(Stage, exit_code: Int, output: Text)
-  | original_timed_out(Stage, output: Text)
+  | original_rejected(Stage, Setback, output: Text)
   | passed_alone(Id)
   | not_run(reason: Text)
   | interrupted
@@ -128,10 +130,14 @@ fn check_original(
     event = next_event(edit running, forever) else continue
     match event {
       :output(_, bytes) => output = (output + bytes).last_items(kept_output_bytes)
-      :exited(_, ended) => match outcome_of(ended.status) {
-        :passed => return
-        :failed => fail Error.original_failed(stage, ended.code(), output.utf8_lossy())
-        :timed_out => fail Error.original_timed_out(stage, output.utf8_lossy())
+      :exited(_, ended) => {
+        setback: Setback = match outcome_of(ended.status) {
+          :passed => return
+          :failed => :failed(ended.code())
+          :timed_out => :timed_out(plan.timeout)
+        }
+
+        fail Error.original_rejected(stage, setback, output.utf8_lossy())
       }
       :error(_, _) | :writable(_) => {}
     }
