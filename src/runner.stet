@@ -31,8 +31,11 @@ pub type Error =
 
 const kept_output_bytes = 4000
 
-// Each run of the test command is known by its mutant's index.
+// The tests that are running. In `run_mutants`, each has its mutant's index as its key. Any other
+// run is alone, so it needs no key of its own, and has `solo_key` even if it's of a mutant.
 type Running = Children<Int>
+
+const solo_key = 0
 
 // Says that there's one finding for each mutant, which is reported just as it was generated.
 pub spec fn are_findings_of(findings: [Finding], mutants: [Mutant]) -> Bool {
@@ -40,49 +43,57 @@ pub spec fn are_findings_of(findings: [Finding], mutants: [Mutant]) -> Bool {
     and every index in 0..mutants.size { identical(findings[index].mutant, mutants[index]) }
 }
 
+spec fn has_failure(findings: [Finding]) -> Bool {
+  any finding in findings { finding.outcome == :failed }
+}
+
+// Runs the test in this order, which the claims follow. The last two only come after a failure
+// in 2.
+//
+// 1. On the original.
+// 2. On each mutant, several at a time.
+// 3. On a mutant that it failed on, alone, if more than one job is allowed.
+// 4. On the original again.
 pub fn test_mutants(original: Pipeline, mutants: [Mutant], plan: Plan) -> List<Finding> {
   proved require mutants.map(mutant => mutant.id) == mutation.ids(original)
-  claim before run_mutants(_, _, _, _, _) { check_original returned _ }
-  claim before check_original(_, tested, _, _, _) { identical(tested, original) }
-  claim before run_mutants(_, mutated, _, _, _) { identical(mutated, original) }
 
-  // The original and every mutant get the same command and timeout, and `jobs` is the caller's.
-  claim before start(_, _, _, _, used, _, _) { identical(used, plan) }
-  claim before run_mutants(_, _, _, used, _) { identical(used, plan) }
-  claim if succeeds { are_findings_of(result, mutants) }
-
-  // A failure only counts if the test passed on the original both before and after it.
-  claim if succeeds and any finding in result { finding.outcome == :failed } {
-    after run_mutants(_, _, _, _, _) returned _ { check_original returned _ }
-      and after check_failure(_, _, _, _, _) returned _ { check_original returned _ }
+  // Every run is of the caller's pipeline or its mutants, and follows the caller's plan.
+  claim before start(plan: used) { identical(used, plan) }
+  claim before check_original(original: given) { identical(given, original) }
+  claim before check_failure(original: given) { identical(given, original) }
+  claim before run_mutants(original: given, plan: used) {
+    identical(given, original) and identical(used, plan)
   }
 
-  // If tests may have run side by side and any failed, there are only results once one of those has
-  // been tried alone. That run changes no finding.
-  claim if succeeds and plan.jobs > 1 {
-    every finding in result { finding.outcome != :failed } or check_failure returned _
-  }
+  // 1. The test has to pass on the original first.
+  claim before run_mutants(_) { check_original returned _ }
 
-  claim before check_failure(_, mutated, id, _, _) {
-    plan.jobs > 1
-      and identical(mutated, original)
-      and any run_mutants(_, _, _, _, _) returned found {
-        any finding in found { finding.mutant.id == id and finding.outcome == :failed }
-      }
-  }
-
-  // There are no extra runs but those two, and none at all unless the test failed on a mutant.
-  claim if succeeds {
-    start.calls.size <= mutants.size + if plan.jobs > 1 { 3 } else { 2 }
-  }
-
-  claim if succeeds and every finding in result { finding.outcome != :failed } {
-    start.calls.size <= mutants.size + 1
-  }
-
+  // 2. The mutants are run once, and no later run changes what was found.
   claim run_mutants.calls.size <= 1
   claim if succeeds {
-    any run_mutants(_, _, _, _, _) returned found { identical(result, found) }
+    any run_mutants returned found { identical(result, found) }
+  }
+
+  claim if succeeds { are_findings_of(result, mutants) }
+
+  // 3. If tests may have run side by side, a failure only counts once one has been tried alone.
+  claim if succeeds and has_failure(result) and plan.jobs > 1 { check_failure returned _ }
+  claim before check_failure(id: retried) {
+    plan.jobs > 1 and any run_mutants returned found {
+      any finding in found { finding.mutant.id == retried and finding.outcome == :failed }
+    }
+  }
+
+  // 4. A failure only counts if the test passes on the original after both of those.
+  claim if succeeds and has_failure(result) {
+    after run_mutants returned _ { check_original returned _ }
+      and after check_failure returned _ { check_original returned _ }
+  }
+
+  // There are no other runs.
+  claim if succeeds {
+    reruns = if not has_failure(result) { 0 } else if plan.jobs > 1 { 2 } else { 1 }
+    start.calls.size <= 1 + mutants.size + reruns
   }
 
   io.with_temp_folder(folder => {
@@ -125,7 +136,7 @@ fn check_original(
   }
 
   var output = List<u8>()
-  start(edit running, 0, mutation.original_label, original, plan, folder, output: :pipe)
+  start(edit running, solo_key, mutation.original_label, original, plan, folder, output: :pipe)
   loop {
     event = next_event(edit running, forever) else continue
     match event {
@@ -154,12 +165,12 @@ fn check_failure(edit running: Running, original: Pipeline, id: Id, plan: Plan, 
 
   claim start.calls.size <= 1
   claim if succeeds {
-    start returned _ and (was_seen(0, :failed) or was_seen(0, :timed_out))
+    start returned _ and (was_seen(solo_key, :failed) or was_seen(solo_key, :timed_out))
   }
 
-  start(edit running, 0, id.label(), mutation.apply(original, id), plan, folder, :discard)
+  start(edit running, solo_key, id.label(), mutation.apply(original, id), plan, folder, :discard)
   loop {
-    some(:exited(0, ended)) = next_event(edit running, forever) else continue
+    some(:exited(runner.solo_key, ended)) = next_event(edit running, forever) else continue
     if outcome_of(ended.status) == :passed { fail Error.passed_alone(id) }
     return
   }
