@@ -70,8 +70,14 @@ pub fn read(options: Options, original: Pipeline) -> Extras {
     identical(gauge.original.value, transform.of_pipeline(original))
   }
 
-  claim if succeeds { (result is :plain) == (options.box is none) }
-  claim if succeeds { (result is :advice(_, _)) == (options.tolerance is not none) }
+  claim if succeeds and result.tolerance() is some(tolerance) {
+    result is :advice(kept, _)
+      and identical(kept, tolerance)
+      and identical(result.gauge(), some(tolerance.gauge))
+  }
+
+  claim if succeeds { (result.gauge() is none) == (options.box is none) }
+  claim if succeeds { (result.tolerance() is none) == (options.tolerance is none) }
   claim if options.decimals is not none and options.tolerance is none { fails }
 
   match (options.box, options.tolerance, options.decimals) {

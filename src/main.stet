@@ -52,7 +52,11 @@ fn load(file: Path) -> Pipeline {
 }
 
 fn extras_for(original: Pipeline, options: extras.Options) -> Extras {
-  claim if succeeds { identical(result, extras.read(options, original)) }
+  claim if succeeds {
+    any extras.read(given, measured) returned chosen {
+      identical(given, options) and identical(measured, original) and identical(chosen, result)
+    }
+  }
 
   extras.read(options, original) catch e { fail bad_input(e.message()) }
 }
