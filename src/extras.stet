@@ -35,6 +35,9 @@ pub fn Extras.gauge(self) -> Gauge? {
 }
 
 pub fn Extras.tolerance(self) -> Tolerance? {
+  claim (result is not none) == (self is :advice(_, _))
+  claim if result is some(tolerance) { identical(@gauge(), some(tolerance.gauge)) }
+
   if self is :advice(tolerance, _) { tolerance } else { none }
 }
 
@@ -68,12 +71,6 @@ pub fn Error.message(self) -> Text {
 pub fn read(options: Options, original: Pipeline) -> Extras {
   claim if succeeds and result.gauge() is some(gauge) {
     identical(gauge.original.value, transform.of_pipeline(original))
-  }
-
-  claim if succeeds and result.tolerance() is some(tolerance) {
-    result is :advice(kept, _)
-      and identical(kept, tolerance)
-      and identical(result.gauge(), some(tolerance.gauge))
   }
 
   claim if succeeds { (result.gauge() is none) == (options.box is none) }
