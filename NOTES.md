@@ -4,6 +4,8 @@
 None.
 
 ## Rules that must always hold
+README.md's known limits say where rules 1 and 2 give way, at extreme sizes.
+
 1. A mutant with the same transform as my pipeline is called equivalent, and never a survivor.
 2. A mutant that really changes my transform isn't hidden among the equivalent ones. Underflow never
    hides one in a pipeline that's accepted.
@@ -31,7 +33,7 @@ Pipelines:
 - A quaternion that isn't normalized goes through the usual matrix formula, with `1 - 2(y² + z²)` on
   the diagonal, as in glam, Eigen and three.js. One of four zeros is refused, with or without
   `normalize`.
-- A pipeline is refused if its transform overflows, or if errors in the 12th digit of its steps could
+- A pipeline is lost in float errors, and so refused, if errors in the 12th digit of its steps could
   move an entry of its 3 by 3 part past the error limit, which is given below. For the translation,
   it's the 14th digit, which refuses a move of about 1e11 times the model's size there and back. An
   angle of over about 16 turns is taken to be uncertain in its 14th digit, so one of 1e13 degrees gets
@@ -50,8 +52,7 @@ Equivalence:
 - The original's errors in the 12th digit, and the mutant's, may each explain a change of up to that
   limit. A larger change is real even if the mutant is lost in float errors, since a test can see it.
   So is a small one that those errors don't explain, such as dropping the normalization of
-  `0 0 0.7071 0.7071`, and so is one in a mutant that underflows. But beside an entry of 1e15, a change
-  of 1 in another may count as equal, if a later rotation's errors could explain it.
+  `0 0 0.7071 0.7071`, and so is one in a mutant that underflows.
 - A mutant whose matrix overflows is tested with `Infinity` or `NaN` in `MUTANT_MATRIX`. It has a SHIFT
   of `overflow` in any box, and every corner catches it.
 
@@ -79,9 +80,8 @@ Boxes, tolerances and checks:
 - SHIFT comes from the difference of the two matrices, so a long move that they share doesn't hide
   it. It's 0 if errors in the 14th digit of the original's steps could explain it, or if it's too
   small for a float.
-- A corner is judged by where the two matrices put it, in 64-bit floats, and it overflows if any
-  product or partial sum does. So a shift that ties with the tolerance, as 0.1 does with 0.1, may go
-  either way. Rules 9 and 10 allow that.
+- A corner is judged by where the two matrices put it, in 64-bit floats, and rules 9 and 10 allow for
+  their errors. It overflows if any product or partial sum does.
 - A tolerance that float errors alone could exceed is refused for that, before any mutant is made.
 - The equivalent mutant that gets a tolerance refused is chosen by its corners' distances, so only equal
   floats tie. The message gives its distance to three digits, so go a little above that. One that
