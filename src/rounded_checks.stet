@@ -35,6 +35,7 @@ pub fn fewest(
   harmless = equivalents + survivors.filter(mutant => tolerance.tolerates(mutant))
   var rounded = List<Check>()
   for check in checks.fewest(survivors, tolerance) {
+    // The prover can do without this, but then has to search for much longer.
     invariant every done in rounded { sorts_survivors(done, survivors, tolerance) }
 
     shortest = shortest_that_works(check, harmless, tolerance, places)
